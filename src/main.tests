@@ -1,0 +1,23 @@
+// These tests run the real main on a simulated machine.
+import server/scenarios { CommandResult, read_file_bytes, run_command }
+
+fn with_tool(scene: fn()) { scenarios.run(main, autostart: false, scene) }
+
+test "the sound is saved as dizzy.wav, or where --out says" with scenarios {
+  with_tool(() => {
+    expect run_command("").exit_code == 0
+    expect run_command("-o other.wav").exit_code == 0
+    sound = read_file_bytes("dizzy.wav") else panic("nothing was saved")
+    expect sound.starts_with("RIFF") and sound.le32(4) == u32(sound.size - 8)
+    expect read_file_bytes("other.wav") == sound
+  })
+}
+
+test "a bad option is refused" with scenarios {
+  with_tool(() => {
+    expect run_command("--root 20") == CommandResult {
+      exit_code: 2,
+      stderr: "dizzy: --root: must be from 55 to 880 (see --help)\n",
+    }
+  })
+}

@@ -1,0 +1,36 @@
+// The WAV format: 16-bit stereo PCM.
+
+pub const sample_rate = 48_000
+
+const header_bytes = 44
+const frame_bytes = 4
+
+// A frame is one sample for each ear. The format counts a file's bytes in 32 bits.
+pub type FrameCount = Int where 0 <= it <= (0xffff_ffff - header_bytes) / frame_bytes
+
+// A sample that stays clear of both ends of 16 bits, where it would clip.
+pub const max_sample = 30_000
+pub type Sample = Int where -max_sample <= it <= max_sample
+
+pub fn header(frames: FrameCount) -> List<u8> {
+  var bytes = List<u8>()
+  bytes.extend("RIFF")
+  bytes.put_le32(u32(header_bytes - 8 + frames * frame_bytes))
+  bytes.extend("WAVEfmt ")
+  bytes.put_le32(16)  // The size of the fields from here to "data".
+  bytes.put_le16(1)   // PCM
+  bytes.put_le16(2)   // Channels
+  bytes.put_le32(sample_rate)
+  bytes.put_le32(sample_rate * frame_bytes)
+  bytes.put_le16(frame_bytes)
+  bytes.put_le16(16)  // Bits in a sample
+  bytes.extend("data")
+  bytes.put_le32(u32(frames * frame_bytes))
+  bytes
+}
+
+pub fn add_frame(edit bytes: List<u8>, left: Sample, right: Sample) {
+  // Wrapping is how a negative sample gets its two's complement form.
+  bytes.put_le16(u16.wrap(left))
+  bytes.put_le16(u16.wrap(right))
+}
