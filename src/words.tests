@@ -1,0 +1,17 @@
+fn words_of(routine: Str) -> List<Word> { tokens(routine).map(token => token.word) }
+
+expect words_of("Two BACKFLIPS") == [:number(2.0), :action(:flip(:backward)), :separator]
+expect words_of("1.5s") == [:number(1.5), :unit(1.0), :separator]
+expect words_of("twenty .25") == [:number(20.0), :number(0.25), :separator]
+expect words_of("stop. rest") == [:action(:stop), :separator, :action(:rest), :separator]
+expect words_of("two and a half") == [:number(2.5), :separator]
+
+test "a half after a move is the start of the next one" {
+  expect words_of("stop and a half")
+    == [:action(:stop), :separator, :filler, :factor(0.5), :separator]
+}
+
+test "anything else is an unknown word" {
+  text = each("moonwalk", "-1", "1e3", "1.2.3", "nan", "twos", "é")
+  expect tokens("a {text}") fails UnknownWord { text }
+}
