@@ -1,0 +1,178 @@
+// Reads a routine such as "two cartwheels, a pirouette and a sudden stop".
+import ./fluid { max_speed, ticks_per_second, turn_per_second }
+import ./routine { Move, Turn }
+import ./tuning { Axis }
+import ./words { Action, Direction, Pace, Token, UnknownWord }
+
+// A WAV holds 6 hours and 12 minutes, which leaves the chord plenty of time to settle.
+const max_ticks = 6 * 3600 * ticks_per_second
+
+pub table Problem | advice: Str {
+  empty           | "describe a routine, such as \"two cartwheels and a sudden stop\""
+  unknown_word    | "the words to use are cartwheel, somersault, pirouette, stop, rest, left, right, forward, backward, slow, fast, numbers, and \"for\" or \"in\" so many seconds"
+  no_move         | "name a move: cartwheel, somersault, pirouette, stop or rest"
+  repeated        | "a move has one name, count, direction, pace and time; put commas between moves"
+  no_time         | "give a time, such as \"for 3 seconds\""
+  not_sideways    | "somersaults go forward or backward"
+  only_sideways   | "cartwheels and pirouettes go left or right"
+  not_a_turn      | "a stop or a rest has no count or direction"
+  count_and_for   | "give a count or \"for\" a time, or fit the count \"in\" a time"
+  pace_and_in     | "\"in\" a time sets the pace already"
+  too_fast        | "nobody here turns more than four times a second"
+  too_short       | "a move lasts at least 0.005 seconds"
+  too_long        | "a WAV has no room for a routine of over six hours"
+}
+
+// `text` is the word or the move that has the problem.
+pub data Mistake { problem: Problem, text: Text }
+
+// A sudden stop is a fast one, and a gentle stop is a slow one.
+table turns_per_second(pace: Pace) -> F64 {
+  :slow   => 0.5
+  :normal => 1.0
+  :fast   => 2.0
+}
+
+table ease_ticks(pace: Pace) -> Int {
+  :slow   => 400
+  :normal => 50
+  :fast   => 10
+}
+
+// "For" keeps a move going at its pace, and "in" sets the pace so that the move just fits.
+data Time { seconds: F64, sets_pace: Bool }
+
+// What's said about one move.
+data Phrase {
+  action: Action? = none,
+  count: F64? = none,
+  direction: Direction? = none,
+  pace: Pace? = none,
+  time: Time? = none,
+}
+
+fn set_once<T>(edit slot: T?, take value: T) {
+  if slot is not none { fail Problem.repeated }
+  slot = some(value)
+}
+
+// Reads an amount such as "3", "half" or "three quarters" from the start of `rest`, if it has one.
+fn read_amount(edit rest: Deque<words.Word>) -> F64? {
+  var amount: F64? = none
+  if rest.first() is some(:number(value)) {
+    amount = value
+    _ = rest.pop_front()
+  }
+
+  if rest.first() is some(:factor(value)) {
+    amount = value * (amount else 1.0)
+    _ = rest.pop_front()
+  }
+
+  amount
+}
+
+fn read_phrase(tokens: [Token]) -> Phrase {
+  var phrase = Phrase {}, rest = Deque<words.Word>()
+  for token in tokens {
+    if token.word is not :filler { rest.push_back(token.word) }
+  }
+
+  while not rest.is_empty() {
+    lead = if rest[0] is :for_time | :in_time { rest.pop_front() } else { none }
+    amount = read_amount(edit rest)
+    if rest.first() is some(:unit(unit)) {
+      _ = rest.pop_front()
+      seconds = unit * (amount else 1.0)
+      set_once(edit phrase.time, Time { seconds, sets_pace: lead == :in_time })
+    } else if lead is not none {
+      fail Problem.no_time
+    } else if amount is some(count) {
+      set_once(edit phrase.count, count)
+    } else {
+      match rest.pop_front() {
+        some(:action(action)) => set_once(edit phrase.action, action)
+        some(:direction(direction)) => set_once(edit phrase.direction, direction)
+        some(:pace(pace)) => set_once(edit phrase.pace, pace)
+        else => panic("every other kind of word was read above")
+      }
+    }
+  }
+
+  phrase
+}
+
+fn ticks_in(seconds: F64) -> Size {
+  ticks = seconds * F64(ticks_per_second)
+  if ticks < 1.0 { fail Problem.too_short }
+  ticks.round().to_int(1, max_ticks) else fail Problem.too_long
+}
+
+fn sign(axis: Axis, direction: Direction?) -> Int {
+  way = direction else return 1
+  is_sideways = way is :left | :right
+  if axis == :somersault and is_sideways { fail Problem.not_sideways }
+  if axis != :somersault and not is_sideways { fail Problem.only_sideways }
+  if way is :left | :forward { 1 } else { -1 }
+}
+
+fn turning(phrase: Phrase, axis: Axis, direction: Direction?) -> Move {
+  turns = phrase.count else 1.0
+  pace = turns_per_second(phrase.pace else :normal)
+  (ticks, rate) = match phrase.time {
+    none => (ticks_in(turns / pace), pace)
+    some(time) if time.sets_pace => (ticks_in(time.seconds), turns / time.seconds)
+    some(_) if phrase.count is not none => fail Problem.count_and_for
+    some(time) => (ticks_in(time.seconds), pace)
+  }
+
+  speed = (rate * F64(turn_per_second)).round().to_int(0, max_speed) else fail Problem.too_fast
+  Move {
+    turn: Turn { axis, speed: speed * sign(axis, direction) },
+    ticks,
+    ease_ticks: ease_ticks(:normal),
+  }
+}
+
+fn stop(pace: Pace) -> Move {
+  Move { turn: none, ticks: ease_ticks(pace), ease_ticks: ease_ticks(pace) }
+}
+
+fn keeping_still(phrase: Phrase, least_ticks: Size) -> Move {
+  if phrase.count is not none or phrase.direction is not none { fail Problem.not_a_turn }
+  stopping = stop(phrase.pace else :normal)
+  time = phrase.time else return Move { ..stopping, ticks: max(stopping.ticks, least_ticks) }
+  ticks = ticks_in(time.seconds)
+  Move { turn: none, ticks, ease_ticks: if time.sets_pace { ticks } else { stopping.ease_ticks } }
+}
+
+fn read_move(tokens: [Token]) -> Move {
+  phrase = read_phrase(tokens)
+  action = phrase.action else fail Problem.no_move
+  if phrase.pace is not none and phrase.time?.sets_pace == true { fail Problem.pace_and_in }
+  match action {
+    :turn(axis) => turning(phrase, axis, phrase.direction)
+    :flip(_) if phrase.direction is not none => fail Problem.repeated
+    :flip(direction) => turning(phrase, :somersault, direction)
+    :stop => keeping_still(phrase, 0)
+    :rest => keeping_still(phrase, ticks_per_second)
+  }
+}
+
+// The routine that's returned always ends with the head still.
+pub fn parse(text: Str) -> List<Move> {
+  tokens = words.tokens(text) catch e { fail Mistake { problem: :unknown_word, text: e.text } }
+  var moves = List<Move>(), ticks = 0
+  for said in tokens.split_where(token => token.word == :separator) {
+    if said.is_empty() { continue }
+    move_text = said.map(token => token.text).join(" ")
+    move = read_move(said) catch problem { fail Mistake { problem, text: move_text } }
+    ticks += move.ticks
+    if ticks > max_ticks { fail Mistake { problem: :too_long, text: move_text } }
+    moves.push(move)
+  }
+
+  last = moves.last() else fail Mistake { problem: :empty, text }
+  if last.turn is not none or last.ticks < last.ease_ticks { moves.push(stop(:normal)) }
+  moves
+}

@@ -1,0 +1,62 @@
+fn turn(axis: Axis, turns_a_second: F64, ticks: Size) -> Move {
+  speed = (turns_a_second * 1e8).to_int() else panic("that's a number")
+  Move { turn: Turn { axis, speed }, ticks, ease_ticks: 50 }
+}
+
+fn still(ticks: Size, ease: Int) -> Move { Move { turn: none, ticks, ease_ticks: ease } }
+
+fn first_move(text: Str) -> Move { parse(text)[0] }
+
+test "the spec's routine" {
+  expect parse("two cartwheels, a pirouette and a sudden stop")
+    == [turn(:cartwheel, 1.0, 400), turn(:pirouette, 1.0, 200), still(10, 10)]
+}
+
+test "a routine that doesn't come to a stop is given one" {
+  expect parse("Cartwheel.") == [turn(:cartwheel, 1.0, 200), still(50, 50)]
+  expect parse("spin then rest 0.1s") == [turn(:pirouette, 1.0, 200), still(20, 50), still(50, 50)]
+}
+
+expect first_move("three slow cartwheels to the right") == turn(:cartwheel, -0.5, 1200)
+expect first_move("somersault backward twice, quickly stop") == turn(:somersault, -1.0, 400)
+expect first_move("a fast double backflip") == turn(:somersault, -2.0, 200)
+expect first_move("two and a half forward somersaults") == turn(:somersault, 1.0, 500)
+expect first_move("three quarters of a pirouette left") == turn(:pirouette, 1.0, 150)
+expect first_move("a pirouette in half a second") == turn(:pirouette, 2.0, 100)
+expect first_move("8 pirouettes in 2s") == turn(:pirouette, 4.0, 400)
+expect first_move("keep spinning steadily for a minute") == turn(:pirouette, 1.0, 12_000)
+expect first_move("a gentle stop") == still(400, 400)
+expect first_move("stop in 3 seconds") == still(600, 600)
+expect first_move("stop suddenly for 3 seconds") == still(600, 10)
+expect first_move("rest") == still(200, 50)
+expect first_move("stand still for six hours") == still(4_320_000, 50)
+
+test "a mistake names the word or the move that it's in" {
+  expect parse("spin, moonwalk left") fails Mistake { problem: :unknown_word, text: "moonwalk" }
+  expect parse("spin, two left, stop") fails Mistake { problem: :no_move, text: "two left" }
+}
+
+expect parse(" , and ") fails Mistake { problem: :empty, .. }
+expect parse("cartwheel pirouette") fails Mistake { problem: :repeated, .. }
+expect parse("twenty five spins") fails Mistake { problem: :repeated, .. }
+expect parse("a forward backflip") fails Mistake { problem: :repeated, .. }
+expect parse("spin for 3") fails Mistake { problem: :no_time, .. }
+expect parse("somersault left") fails Mistake { problem: :not_sideways, .. }
+expect parse("cartwheel back") fails Mistake { problem: :only_sideways, .. }
+expect parse("rest 3") fails Mistake { problem: :not_a_turn, .. }
+expect parse("2 spins for 3 seconds") fails Mistake { problem: :count_and_for, .. }
+expect parse("a fast spin in 3 seconds") fails Mistake { problem: :pace_and_in, .. }
+expect parse("9 spins in 2 seconds") fails Mistake { problem: :too_fast, .. }
+expect parse("0 spins in 0 seconds") fails Mistake { problem: :too_short, .. }
+expect parse("{"9".repeat(300)} spins") fails Mistake { problem: :too_long, .. }
+expect parse("rest for 6 hours, spin") fails Mistake { problem: :too_long, .. }
+
+const jumble: List<Text> =
+  "spin backflip stop rest left back fast slow two half 0 0.01 30 s for in a and ,".words()
+    .map(word => Text(word))
+
+test "any jumble of words is refused, or leaves the head still" (picks: List<u8>) {
+  text = picks.map(pick => jumble[Int(pick) % jumble.size]).join(" ")
+  moves = parse(text) catch _ { return }
+  for axis in Axis.all { expect routine.head_speeds(moves, axis).last() == 0 }
+}
