@@ -1,25 +1,39 @@
-// The command: it reads the options, and saves the sound.
+// The command: it reads a routine, and saves the sound.
 import cli
 import io
+import system
+import ./ears
+import ./parse { Mistake, parse }
 import ./song
 import ./tuning { Chord, Root, Tuning }
 
-// Makes a WAV of the fluid in your inner ears.
+// Makes a WAV of the fluid in your inner ears, as you tumble through a routine.
 data Options {
+  words: List<Text>,      // such as "two cartwheels, a pirouette and a sudden stop"
   out: cli.FileOrDash?,   // where to save the WAV, if not in dizzy.wav
   root: Root = 220,       // the lowest note, in hertz
   chord: Chord = :major,  // the chord that the loops sing
 }
 
 Options is cli.Cli {
-  out as "-o --out FILE", root as "--root HZ", chord as "--chord"
+  words as "ROUTINE", out as "-o --out FILE", root as "--root HZ", chord as "--chord"
+}
+
+fn explain(mistake: Mistake) -> Text {
+  advice = mistake.problem.advice
+  if mistake.problem == :empty { advice } else { "can't do \"{mistake.text}\": {advice}" }
 }
 
 fn main() -> u8 {
   options = cli.read<Options>("dizzy") catch e { return cli.report(e) }
+  moves = parse(options.words.join(" ")) catch mistake {
+    return io.report(2, "dizzy: {system.unquoted_line(explain(mistake))}")
+  }
+
+  tumbled = ears.tumble(moves)
   tuning = Tuning { root: options.root, chord: options.chord }
   out: Path? = if options.out is some(named) { named.path() } else { "dizzy.wav" }
-  io.save_or_print(out, add => song.write(tuning, add)) catch e {
+  io.save_or_print(out, add => song.write(tumbled, tuning, add)) catch e {
     return io.report(1, "dizzy: {e}")
   }
 

@@ -5,8 +5,8 @@ fn with_tool(scene: fn()) { scenarios.run(main, autostart: false, scene) }
 
 test "the sound is saved as dizzy.wav, or where --out says" with scenarios {
   with_tool(() => {
-    expect run_command("").exit_code == 0
-    expect run_command("-o other.wav").exit_code == 0
+    expect run_command("rest").exit_code == 0
+    expect run_command("rest -o other.wav").exit_code == 0
     sound = read_file_bytes("dizzy.wav") else panic("nothing was saved")
     expect sound.starts_with("RIFF") and sound.le32(4) == u32(sound.size - 8)
     expect read_file_bytes("other.wav") == sound
@@ -15,9 +15,25 @@ test "the sound is saved as dizzy.wav, or where --out says" with scenarios {
 
 test "a bad option is refused" with scenarios {
   with_tool(() => {
-    expect run_command("--root 20") == CommandResult {
+    expect run_command("rest --root 20") == CommandResult {
       exit_code: 2,
       stderr: "dizzy: --root: must be from 55 to 880 (see --help)\n",
     }
+  })
+}
+
+test "a bad routine is explained, and nothing is saved" with scenarios {
+  with_tool(() => {
+    expect run_command("spin, somersault left") == CommandResult {
+      exit_code: 2,
+      stderr: "dizzy: can't do \"somersault left\": somersaults go forward or backward\n",
+    }
+
+    expect run_command("") == CommandResult {
+      exit_code: 2,
+      stderr: "dizzy: describe a routine, such as \"two cartwheels and a sudden stop\"\n",
+    }
+
+    expect read_file_bytes("dizzy.wav") is none
   })
 }

@@ -1,34 +1,63 @@
-// Mixes the notes into a WAV, a tick at a time.
-import ./tuning { Axis, Tuning, nanoseconds_per_second }
-import ./wav
-import ./wave { Level, full }
+// Mixes the six voices into a WAV, a tick at a time.
+import ./ears { Ear, Ears }
+import ./fluid { ticks_per_second }
+import ./tuning { Axis, Tuning }
+import ./voice { Voice, tick_frames }
+import ./wav { Sample }
+import ./wave { Gain, Level, full }
 
-const ticks_per_second = 200
-const tick_frames = wav.sample_rate / ticks_per_second
-const fade_frames = wav.sample_rate / 2
+// The resting chord is heard for this long before the routine, and again once it has settled. It
+// fades in and out over the outer half of that time.
+const margin_ticks = ticks_per_second * 3 / 2
+const fade_frames = margin_ticks * tick_frames / 2
 
-fn note(tuning: Tuning, axis: Axis, tick: Int, frame: Int) -> Level {
-  tick_nanoseconds = nanoseconds_per_second / ticks_per_second
-  from = tuning.phase(axis, tick * tick_nanoseconds)
-  to = tuning.phase(axis, (tick + 1) * tick_nanoseconds)
-  wave.sine(wave.between(from, to, frame, tick_frames))
+// How long the file lasts.
+pub fn total_ticks(ears: Ears) -> Int { margin_ticks + ears.ticks + margin_ticks }
+
+// One ear's voices, in the order of the axes.
+type Trio { voices: List<Voice> }
+
+fn Trio.new(tuning: Tuning) -> Trio { Trio { voices: Axis.all.map(axis => Voice(axis, tuning)) } }
+
+fn Trio.sing(edit self, ear: Ear, tick: Int) -> [Level; tick_frames] {
+  low = @voices[0].sing(ear.tracks[0], tick)
+  middle = @voices[1].sing(ear.tracks[1], tick)
+  high = @voices[2].sing(ear.tracks[2], tick)
+
+  // Higher notes sound louder, so they're given less.
+  var chord: [Level; tick_frames] = [0; tick_frames]
+  for frame, edit level in chord {
+    level = (6 * low[frame] + 5 * middle[frame] + 4 * high[frame]) / 15
+  }
+
+  chord
+}
+
+// Each ear hears a little of the other, as if through the skull. Without that, a split note would
+// hardly throb on headphones, where the two halves never meet.
+fn heard(near: Level, far: Level, fade: Gain) -> Sample {
+  wave.scale((4 * near + far) / 5, fade) * wav.max_sample / full
 }
 
 // Passes the bytes of a WAV file to `add`, in order.
-pub fn write<E>(tuning: Tuning, add: fn([u8]) fails E) {
-  ticks = 3 * ticks_per_second
+pub fn write<E>(ears: Ears, tuning: Tuning, add: fn([u8]) fails E) {
+  ticks = total_ticks(ears)
   frames = ticks * tick_frames
   add(wav.header(frames))
 
-  var bytes = List<u8>()
+  var left_trio = Trio(tuning), right_trio = Trio(tuning), bytes = List<u8>()
   for tick in 0..ticks {
+    left = left_trio.sing(ears.left, tick - margin_ticks)
+    right = right_trio.sing(ears.right, tick - margin_ticks)
     bytes.clear()
     for frame in 0..tick_frames {
       elapsed = tick * tick_frames + frame
       fade = wave.rise(min(elapsed, frames - 1 - elapsed), fade_frames)
-      chord = Axis.all.sum(axis => note(tuning, axis, tick, frame)) / 3
-      sample = wave.scale(chord, fade) * wav.max_sample / full
-      wav.add_frame(edit bytes, sample, sample)
+      wav.add_frame(
+        edit bytes,
+        heard(left[frame], right[frame], fade),
+        heard(right[frame], left[frame], fade),
+      )
     }
 
     add(bytes)

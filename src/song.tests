@@ -1,0 +1,106 @@
+// These tests listen to the finished WAV.
+import math { tau }
+import ./parse { parse }
+import ./tuning { Chord }
+
+const second = 48_000
+const start = second * 3 / 2  // The frame at which the routine begins.
+
+data Sound { left: List<Int> = [], right: List<Int> = [] }
+
+fn record(routine: Str, tuning: Tuning = Tuning {}) -> Sound {
+  var bytes = List<u8>(), sound = Sound {}
+  write(ears.tumble(parse(routine)), tuning, piece => bytes.extend(piece))
+  expect bytes.le32(40) == u32(bytes.size - 44)
+  for frame in bytes[44..].chunks(4) {
+    sound.left.push(i16.wrap(frame.load_le16(0)))
+    sound.right.push(i16.wrap(frame.load_le16(2)))
+  }
+
+  sound
+}
+
+// How strongly this pitch sounds in a quarter of a second.
+fn strength(samples: [Int], at: Int, hertz: Int) -> F64 {
+  length = second / 4
+  var real = 0.0, imaginary = 0.0
+  for i in 0..length by 8 {
+    windowed = F64(samples[at + i]) * (1.0 - (tau * F64(i) / F64(length)).cos())
+    angle = tau * F64(hertz * i) / F64(second)
+    real += windowed * angle.cos()
+    imaginary += windowed * angle.sin()
+  }
+
+  real.hypot(imaginary)
+}
+
+// How many hertz the strongest pitch near this note is above it.
+fn bend(samples: [Int], at: Int, note: Int) -> Int {
+  offsets = List.filled_by(61, i => i - 30)
+  offsets.max_by(offset => strength(samples, at, note + offset)) else panic("there are offsets")
+}
+
+// The bends of the three notes, in the left ear and in the right.
+fn Sound.bends(self, at: Int) -> (List<Int>, List<Int>) {
+  notes: List<Int> = [220, 330, 550]
+  (notes.map(note => bend(@left, at, note)), notes.map(note => bend(@right, at, note)))
+}
+
+test "a motionless head gives a chord that repeats exactly, the same in both ears" {
+  sound = record("stand still for 3 seconds", Tuning { root: 180, chord: each(Chord.all) })
+  expect sound.left == sound.right and sound.left.size == 6 * second
+  expect sound.left[second..4 * second] == sound.left[2 * second..5 * second]
+  expect sound.left.any(sample => sample > 5000)
+}
+
+// Two seconds in, the fluid is about 0.6 turns a second behind, which is a bend of 2.4%.
+test "each kind of turn splits its own note" {
+  at = start + 2 * second
+  expect record("3 cartwheels").bends(at) == ([5, 0, 0], [-5, 0, 0])
+  expect record("3 somersaults").bends(at) == ([0, 8, 0], [0, -8, 0])
+  expect record("3 pirouettes right").bends(at) == ([0, 0, -13], [0, 0, 13])
+}
+
+test "a steady spin heals the chord, and a stop swings it the other way and drains off" {
+  sound = record("pirouette for 22 seconds, stop")
+  expect sound.bends(start + 2 * second) == ([0, 0, 13], [0, 0, -13])
+  expect sound.bends(start + 21 * second) == ([0, 0, 0], [0, 0, 0])
+  expect sound.bends(start + 24 * second) == ([0, 0, -13], [0, 0, 13])
+  expect sound.bends(start + 30 * second) == ([0, 0, -3], [0, 0, 3])
+}
+
+test "a split note throbs in each ear" {
+  sound = record("3 cartwheels", Tuning { root: 55 })
+  loudness = List.filled_by(10, i => strength(sound.left, start + 2 * second + i * second / 20, 56))
+  expect (loudness.max() else 0.0) > 1.3 * (loudness.min() else 0.0)
+}
+
+test "the file ends on the very chord that it began with" {
+  sound = record(each("a backflip", "two cartwheels, a pirouette and a sudden stop"))
+
+  // The default chord repeats ten times a second, and the last 3/4 of a second is the fade.
+  length = second / 2
+  at = (sound.left.size - second * 3 / 4 - length).floor_div(second / 10) * (second / 10)
+  expect sound.left[at..at + length] == sound.left[second..second + length]
+  expect sound.right[at..at + length] == sound.left[second..second + length]
+}
+
+// A click is a sudden change of slope. A 550 Hz wave at full volume changes its by 170 a sample.
+test "nothing clicks, from the first sample to the last" {
+  sound = record(
+    each(
+      "two cartwheels, a pirouette and a sudden stop",
+      "16 pirouettes in 4s, stop in 0.005s",
+      "0.66 spins left in 0.165s, 0.66 spins right in 0.165s, ".repeat(8),
+    )
+  )
+
+  for samples in [[0, 0] + sound.left + [0, 0], [0, 0] + sound.right + [0, 0]] {
+    var sharpest = 0
+    for i in 2..samples.size {
+      sharpest = max(sharpest, (samples[i] - 2 * samples[i - 1] + samples[i - 2]).abs())
+    }
+
+    expect sharpest < 170
+  }
+}

@@ -1,0 +1,60 @@
+// The note that one loop sings.
+import ./ears { Track }
+import ./fluid { lag_ticks, ticks_per_second, turn_per_second }
+import ./tuning { Axis, Tuning, nanoseconds_per_second }
+import ./wav
+import ./wave { Gain, Level, full }
+
+pub const tick_frames = wav.sample_rate / ticks_per_second
+const tick_nanoseconds = nanoseconds_per_second / ticks_per_second
+
+// A head that's one turn a second ahead of its fluid bends the note by this much.
+const bend_percent = 4
+
+// Fluid that's pulled this hard in a tick, a third of a turn a second behind, is half stirred.
+const half_stirred_pull = turn_per_second / 3 / lag_ticks
+
+// A note takes at least a tenth of a second to swell, so that the hardest jolt doesn't thump.
+const max_stir_step = full / (ticks_per_second / 10)
+
+// Each note keeps its own time, which runs ahead of the clock in proportion to the fluid's flow. So
+// the note bends just while the fluid is being pulled along, and when the fluid is back at rest,
+// the note is back in step with the other ear's, and not only back in tune.
+fn own_time(tick: Int, flow: Int) -> Int {
+  lead = flow * (bend_percent * lag_ticks * tick_nanoseconds / 100) / turn_per_second
+  tick * tick_nanoseconds + lead
+}
+
+// A calm note is almost pure, like a rubbed glass. A stirred one is louder, and rings with
+// overtones.
+fn glass(phase: Int, stir: Gain) -> Level {
+  first = wave.sine(phase)
+  second = wave.sine(2 * phase)
+  third = wave.sine(3 * phase)
+  calm = (36 * first + 4 * second + third) / 64
+  stirred = (52 * first + 8 * second + 4 * third) / 64
+  wave.between(calm, stirred, stir, full)
+}
+
+pub type Voice { axis: Axis, tuning: Tuning, stir: Gain = 0 }
+
+pub fn Voice.new(axis: Axis, tuning: Tuning) -> Voice { Voice { axis, tuning } }
+
+// Returns one tick of sound. The ticks have to be sung in order.
+pub fn Voice.sing(edit self, track: Track, tick: Int) -> [Level; tick_frames] {
+  from = @tuning.phase(@axis, own_time(tick, track.flow(tick)))
+  to = @tuning.phase(@axis, own_time(tick + 1, track.flow(tick + 1)))
+  pull = track.flow(tick + 1) - track.flow(tick)
+
+  last_stir = @stir
+  stirring = full * pull.abs() / (pull.abs() + half_stirred_pull)
+  @stir = stirring.clamp(last_stir - max_stir_step, last_stir + max_stir_step)
+
+  var levels: [Level; tick_frames] = [0; tick_frames]
+  for frame, edit level in levels {
+    stir = wave.between(last_stir, @stir, frame, tick_frames)
+    level = glass(wave.between(from, to, frame, tick_frames), stir)
+  }
+
+  levels
+}
