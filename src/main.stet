@@ -3,6 +3,7 @@ import cli
 import io
 import system
 import ./ears
+import ./gurgle { Gurgle, Percent }
 import ./parse { Mistake, parse }
 import ./song
 import ./tuning { Chord, Root, Tuning }
@@ -13,6 +14,8 @@ data Options {
   out: cli.FileOrDash?,   // where to save the WAV, if not in dizzy.wav
   root: Root = 220,       // the lowest note, in hertz
   chord: Chord = :major,  // the chord that the loops sing
+  gurgle: Percent = 50,   // how much the stirred fluid bubbles, from 0 to 100
+  seed: Int = 1,          // chooses the bubbles
 }
 
 Options is cli.Cli {
@@ -32,8 +35,9 @@ fn main() -> u8 {
 
   tumbled = ears.tumble(moves)
   tuning = Tuning { root: options.root, chord: options.chord }
+  gurgle = Gurgle { percent: options.gurgle, seed: options.seed }
   out: Path? = if options.out is some(named) { named.path() } else { "dizzy.wav" }
-  io.save_or_print(out, add => song.write(tumbled, tuning, add)) catch e {
+  io.save_or_print(out, add => song.write(tumbled, tuning, gurgle, add)) catch e {
     return io.report(1, "dizzy: {e}")
   }
 

@@ -1,6 +1,7 @@
 // Mixes the six voices into a WAV, a tick at a time.
 import ./ears { Ear, Ears }
 import ./fluid { ticks_per_second }
+import ./gurgle { Gurgle }
 import ./tuning { Axis, Tuning }
 import ./voice { Voice, tick_frames }
 import ./wav { Sample }
@@ -17,7 +18,9 @@ pub fn total_ticks(ears: Ears) -> Int { margin_ticks + ears.ticks + margin_ticks
 // One ear's voices, in the order of the axes.
 type Trio { voices: List<Voice> }
 
-fn Trio.new(tuning: Tuning) -> Trio { Trio { voices: Axis.all.map(axis => Voice(axis, tuning)) } }
+fn Trio.new(tuning: Tuning, gurgle: Gurgle) -> Trio {
+  Trio { voices: Axis.all.map(axis => Voice(axis, tuning, gurgle)) }
+}
 
 fn Trio.sing(edit self, ear: Ear, tick: Int) -> [Level; tick_frames] {
   low = @voices[0].sing(ear.tracks[0], tick)
@@ -40,12 +43,12 @@ fn heard(near: Level, far: Level, fade: Gain) -> Sample {
 }
 
 // Passes the bytes of a WAV file to `add`, in order.
-pub fn write<E>(ears: Ears, tuning: Tuning, add: fn([u8]) fails E) {
+pub fn write<E>(ears: Ears, tuning: Tuning, gurgle: Gurgle, add: fn([u8]) fails E) {
   ticks = total_ticks(ears)
   frames = ticks * tick_frames
   add(wav.header(frames))
 
-  var left_trio = Trio(tuning), right_trio = Trio(tuning), bytes = List<u8>()
+  var left_trio = Trio(tuning, gurgle), right_trio = Trio(tuning, gurgle), bytes = List<u8>()
   for tick in 0..ticks {
     left = left_trio.sing(ears.left, tick - margin_ticks)
     right = right_trio.sing(ears.right, tick - margin_ticks)

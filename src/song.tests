@@ -4,13 +4,20 @@ import ./parse { parse }
 import ./tuning { Chord }
 
 const second = 48_000
+const most_gurgle = Gurgle { percent: 100 }
 const start = second * 3 / 2  // The frame at which the routine begins.
+
+const example = "two cartwheels, a pirouette and a sudden stop"
 
 data Sound { left: List<Int> = [], right: List<Int> = [] }
 
-fn record(routine: Str, tuning: Tuning = Tuning {}) -> Sound {
+fn record(
+  routine: Str,
+  tuning: Tuning = Tuning {},
+  gurgle: Gurgle = Gurgle { percent: 0 },
+) -> Sound {
   var bytes = List<u8>(), sound = Sound {}
-  write(ears.tumble(parse(routine)), tuning, piece => bytes.extend(piece))
+  write(ears.tumble(parse(routine)), tuning, gurgle, piece => bytes.extend(piece))
   expect bytes.le32(40) == u32(bytes.size - 44)
   for frame in bytes[44..].chunks(4) {
     sound.left.push(i16.wrap(frame.load_le16(0)))
@@ -47,7 +54,8 @@ fn Sound.bends(self, at: Int) -> (List<Int>, List<Int>) {
 }
 
 test "a motionless head gives a chord that repeats exactly, the same in both ears" {
-  sound = record("stand still for 3 seconds", Tuning { root: 180, chord: each(Chord.all) })
+  tuning = Tuning { root: 180, chord: each(Chord.all) }
+  sound = record("stand still for 3 seconds", tuning, most_gurgle)
   expect sound.left == sound.right and sound.left.size == 6 * second
   expect sound.left[second..4 * second] == sound.left[2 * second..5 * second]
   expect sound.left.any(sample => sample > 5000)
@@ -76,7 +84,7 @@ test "a split note throbs in each ear" {
 }
 
 test "the file ends on the very chord that it began with" {
-  sound = record(each("a backflip", "two cartwheels, a pirouette and a sudden stop"))
+  sound = record(each("a backflip", example), gurgle: most_gurgle)
 
   // The default chord repeats ten times a second, and the last 3/4 of a second is the fade.
   length = second / 2
@@ -89,7 +97,7 @@ test "the file ends on the very chord that it began with" {
 test "nothing clicks, from the first sample to the last" {
   sound = record(
     each(
-      "two cartwheels, a pirouette and a sudden stop",
+      example,
       "16 pirouettes in 4s, stop in 0.005s",
       "0.66 spins left in 0.165s, 0.66 spins right in 0.165s, ".repeat(8),
     )
@@ -103,4 +111,40 @@ test "nothing clicks, from the first sample to the last" {
 
     expect sharpest < 170
   }
+}
+
+// Bubbles are high enough to have sharp slopes. Four differences in a row take out nearly all of a
+// smooth sound, even so, while a jump of 20, which is 64 dB below full volume, would leave 60.
+test "bubbles don't click either" {
+  sound = record("8 cartwheels in 2s, 8 flips in 2s, 8 spins in 2s", gurgle: most_gurgle)
+  var roughness = each(sound.left, sound.right)
+  for _ in 0..4 {
+    roughness = List.filled_by(roughness.size - 1, i => roughness[i + 1] - roughness[i])
+  }
+
+  expect (roughness.map(value => value.abs()).max() else panic("there is sound")) < 40
+}
+
+test "the seed chooses the gurgle, and nothing else" {
+  sound = record("spin", gurgle: Gurgle { seed: 7 })
+  expect record("spin", gurgle: Gurgle { seed: 7 }) == sound
+  expect record("spin", gurgle: Gurgle { seed: 8 }) != sound
+  expect record("spin", gurgle: Gurgle { percent: 0, seed: 8 }) == record("spin")
+}
+
+test "more gurgle is more, and the ears have their own bubbles" {
+  plain = record("spin")
+  var energies = List<Int>()
+  for percent in [0, 20, 50, 100] {
+    sound = record("spin", gurgle: Gurgle { percent })
+    left = List.filled_by(plain.left.size, i => sound.left[i] - plain.left[i])
+    right = List.filled_by(plain.left.size, i => sound.right[i] - plain.right[i])
+    energies.push(left.sum(value => value * value))
+
+    // Bubbles that were shared would differ by far less than their own size.
+    apart = List.filled_by(left.size, i => (left[i] - right[i]).pow(2)).sum()
+    expect apart >= left.sum(value => value * value) / 2
+  }
+
+  expect energies[0] < energies[1] < energies[2] < energies[3]
 }

@@ -1,6 +1,7 @@
 // The note that one loop sings.
 import ./ears { Track }
 import ./fluid { lag_ticks, ticks_per_second, turn_per_second }
+import ./gurgle { Bubbles, Gurgle }
 import ./tuning { Axis, Tuning, nanoseconds_per_second }
 import ./wav
 import ./wave { Gain, Level, full }
@@ -36,9 +37,11 @@ fn glass(phase: Int, stir: Gain) -> Level {
   wave.between(calm, stirred, stir, full)
 }
 
-pub type Voice { axis: Axis, tuning: Tuning, stir: Gain = 0 }
+pub type Voice { axis: Axis, tuning: Tuning, bubbles: Bubbles, stir: Gain = 0 }
 
-pub fn Voice.new(axis: Axis, tuning: Tuning) -> Voice { Voice { axis, tuning } }
+pub fn Voice.new(axis: Axis, tuning: Tuning, gurgle: Gurgle) -> Voice {
+  Voice { axis, tuning, bubbles: Bubbles(gurgle, axis) }
+}
 
 // Returns one tick of sound. The ticks have to be sung in order.
 pub fn Voice.sing(edit self, track: Track, tick: Int) -> [Level; tick_frames] {
@@ -49,11 +52,13 @@ pub fn Voice.sing(edit self, track: Track, tick: Int) -> [Level; tick_frames] {
   last_stir = @stir
   stirring = full * pull.abs() / (pull.abs() + half_stirred_pull)
   @stir = stirring.clamp(last_stir - max_stir_step, last_stir + max_stir_step)
+  @bubbles.stir(pull, @stir, (to - from) / tick_frames)
 
   var levels: [Level; tick_frames] = [0; tick_frames]
   for frame, edit level in levels {
     stir = wave.between(last_stir, @stir, frame, tick_frames)
-    level = glass(wave.between(from, to, frame, tick_frames), stir)
+    note = glass(wave.between(from, to, frame, tick_frames), stir)
+    level = (3 * note + @bubbles.next_level()) / 4
   }
 
   levels
