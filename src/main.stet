@@ -5,6 +5,7 @@ import system
 import ./ears
 import ./gurgle { Gurgle, Percent }
 import ./parse { Mistake, parse }
+import ./routine
 import ./song
 import ./tuning { Chord, Root, Tuning }
 
@@ -12,6 +13,7 @@ import ./tuning { Chord, Root, Tuning }
 data Options {
   words: List<Text>,      // such as "two cartwheels, a pirouette and a sudden stop"
   out: cli.FileOrDash?,   // where to save the WAV, if not in dizzy.wav
+  mirror: Bool,           // make every turn go the other way
   root: Root = 220,       // the lowest note, in hertz
   chord: Chord = :major,  // the chord that the loops sing
   gurgle: Percent = 50,   // how much the stirred fluid bubbles, from 0 to 100
@@ -33,7 +35,7 @@ fn main() -> u8 {
     return io.report(2, "dizzy: {system.unquoted_line(explain(mistake))}")
   }
 
-  tumbled = ears.tumble(moves)
+  tumbled = ears.tumble(if options.mirror { routine.mirrored(moves) } else { moves })
   tuning = Tuning { root: options.root, chord: options.chord }
   gurgle = Gurgle { percent: options.gurgle, seed: options.seed }
   out: Path? = if options.out is some(named) { named.path() } else { "dizzy.wav" }

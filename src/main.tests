@@ -37,3 +37,11 @@ test "a bad routine is explained, and nothing is saved" with scenarios {
     expect read_file_bytes("dizzy.wav") is none
   })
 }
+
+test "--mirror is the same as writing each turn the other way" with scenarios {
+  with_tool(() => {
+    expect run_command("cartwheel, backflip, half spin right --mirror -o a.wav").exit_code == 0
+    expect run_command("cartwheel right, frontflip, half spin left -o b.wav").exit_code == 0
+    expect read_file_bytes("a.wav") == read_file_bytes("b.wav")
+  })
+}

@@ -148,3 +148,17 @@ test "more gurgle is more, and the ears have their own bubbles" {
 
   expect energies[0] < energies[1] < energies[2] < energies[3]
 }
+
+test "mirroring a routine swaps the ears exactly, gurgle and all" {
+  (routine, mirrored) = each(
+    (example, "two cartwheels right, a pirouette right and a sudden stop"),
+    (
+      "a backflip in 0.7s, 3 fast spins right, rest",
+      "a frontflip in 0.7s, 3 fast spins left, rest",
+    ),
+  )
+
+  sound = record(routine, gurgle: most_gurgle)
+  expect sound.left != sound.right
+  expect record(mirrored, gurgle: most_gurgle) == Sound { left: sound.right, right: sound.left }
+}
