@@ -3,8 +3,11 @@ import ./fluid
 import ./routine { Move }
 import ./tuning { Axis }
 
-// One loop's flow at each tick, until it's at rest for good.
-pub data Track { flows: List<Int> }
+// What happens to one loop.
+pub data Track {
+  flows: List<Int>,    // Its fluid's flow at each tick, until that's at rest for good.
+  head_stops_at: Int,  // The tick from which the head doesn't turn about its axis.
+}
 
 // The fluid is at rest before its track begins, and after it ends.
 pub fn Track.flow(self, tick: Int) -> Int {
@@ -19,11 +22,18 @@ pub data Ear { tracks: List<Track> }
 
 pub fn Ear.track(self, axis: Axis) -> read Track { @tracks[Int(axis)] }
 
-fn left_ear(moves: [Move]) -> Ear {
-  Ear {
-    tracks: Axis.all.map(axis => Track { flows: fluid.follow(routine.head_speeds(moves, axis)) }),
+fn track_of(moves: [Move], axis: Axis) -> Track {
+  speeds = routine.head_speeds(moves, axis)
+  head_stops_at = if speeds.find_last_where(speed => speed != 0) is some(tick) {
+    tick + 1
+  } else {
+    0
   }
+
+  Track { flows: fluid.follow(speeds), head_stops_at }
 }
+
+fn left_ear(moves: [Move]) -> Ear { Ear { tracks: Axis.all.map(axis => track_of(moves, axis)) } }
 
 pub data Ears {
   left: Ear,

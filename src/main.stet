@@ -5,6 +5,7 @@ import system
 import ./ears
 import ./gurgle { Gurgle, Percent }
 import ./parse { Mistake, parse }
+import ./report { report }
 import ./routine
 import ./song
 import ./tuning { Chord, Root, Tuning }
@@ -43,5 +44,7 @@ fn main() -> u8 {
     return io.report(1, "dizzy: {e}")
   }
 
+  // The score mustn't end up in a WAV that's printed.
+  io.print_error(report(tumbled))
   0
 }

@@ -45,3 +45,17 @@ test "--mirror is the same as writing each turn the other way" with scenarios {
     expect read_file_bytes("a.wav") == read_file_bytes("b.wav")
   })
 }
+
+test "the spec's routine is scored" with scenarios {
+  with_tool(() => {
+    expect run_command("two cartwheels, a pirouette and a sudden stop") == CommandResult {
+      stderr: """
+        You stop after 3.04 s, and are dizzy for 13.90 s more.
+          cartwheel   swirling left at 0.31 turns a second, settles in 13.90 s
+          somersault  undisturbed
+          pirouette   swirling left at 0.20 turns a second, settles in 12.22 s
+
+        """,
+    }
+  })
+}

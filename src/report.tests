@@ -1,0 +1,26 @@
+import ./parse { parse }
+
+fn report_on(routine: Str) -> Text { report(ears.tumble(parse(routine))) }
+
+expect report_on("rest") == "Your head never moves, so the chord is steady."
+
+test "each note says what its fluid is doing when the head stops" {
+  expect report_on("backflip, rest for 20 seconds, spin right, gentle stop") == """
+    You stop after 24.00 s, and are dizzy for 13.76 s more.
+      cartwheel   undisturbed
+      somersault  already settled
+      pirouette   swirling right at 0.30 turns a second, settles in 13.76 s
+    """
+}
+
+test "a rest at the end doesn't improve the score" {
+  expect report_on("backflip, rest for a minute") == report_on("backflip")
+}
+
+test "the right counter-turn beats both too little and too much" {
+  expect report_on("3 spins").contains("dizzy for 15.85 s")
+  expect report_on("3 spins, 1 spin right").contains("dizzy for 11.88 s")
+  expect report_on("3 spins, 1.75 spins right").contains("dizzy for 3.50 s")
+  expect report_on("3 spins, 1.71 spins right").contains("only sloshing")
+  expect report_on("3 spins, 3 spins right").contains("swirling right at 0.27")
+}
