@@ -44,10 +44,12 @@ pub fn Bubbles.stir(edit self, pull: Int, stir: Gain, note_step: Int) {
   edit rng = if pull > 0 { @rising } else { @falling }
   if rng.below(full * 100 * shortest_wait) >= stir * @percent { return }
 
-  loudest = wave.between(stir / 2, stir, @percent, 100)
+  // The last, rare bubbles are softer than the first, but can still be heard over the chord.
+  size = wave.between(full / 3, full, stir, full)
+  loudest = wave.between(size / 2, size, @percent, 100)
   @bubble = Bubble {
     phase_step: note_step * rng.between(130, 280) / 100,
-    gain: rng.between(loudest / 3, loudest),
+    gain: rng.between(loudest / 2, loudest),
     frames: rng.between(shortest_frames, longest_frames),
   }
 }
