@@ -6,7 +6,7 @@ pub const ticks_per_second = 200
 // A speed of one full turn a second.
 pub const turn_per_second = 100_000_000
 
-// Turning any faster could bend a note by more than half its pitch.
+// There has to be a limit, since much faster turns would bend a note down past zero hertz.
 pub const max_speed = 4 * turn_per_second
 pub type Speed = Int where -max_speed <= it <= max_speed
 
@@ -27,51 +27,151 @@ const slosh_scale = 10_000
 // With this divisor, a jolt's slosh bends a note about half as far as its lag does.
 const slosh_divisor = 150
 
-pub data Loop {
+// The slosh's two parts stay within this of zero, however hard the head is shaken.
+const max_slosh = 1000 * turn_per_second
+type Swing = Int where -2 * max_slosh <= it <= 2 * max_slosh
+
+spec fn energy(jolt: Int, slosh: Int) -> Int { jolt * jolt + slosh * slosh }
+
+type Loop {
   head: Speed = 0,   // How fast the loop's wall turns.
   swirl: Speed = 0,  // How fast the fluid goes around, apart from its slosh.
   jolt: Int = 0,     // The part of the slosh that a change in the head's speed kicks.
   slosh: Int = 0,    // The part that's heard, a quarter of a cycle behind.
 }
+  claim energy(@jolt, @slosh) <= energy(max_slosh, 0)
 
 // How fast the fluid moves.
-pub fn Loop.flow(self) -> Int { @swirl + @slosh / slosh_divisor }
+fn Loop.flow(self) -> Int { @swirl + @slosh / slosh_divisor }
 
-// Whether the fluid moves as one with the head, which may be spinning.
-pub fn Loop.is_settled(self) -> Bool { @swirl == @head and @jolt == 0 and @slosh == 0 }
+// This is zero just when the fluid moves as one with the head, which may be spinning.
+spec fn Loop.unrest(self) -> Int { (@head - @swirl).abs() + energy(@jolt, @slosh) }
 
 fn toward_zero(value: Int, amount: Size) -> Int {
   if value > amount { value - amount } else if value < -amount { value + amount } else { 0 }
 }
 
+proof fn smaller_square(small: Int, large: Int) {
+  require small.abs() <= large.abs()
+
+  claim small * small <= large * large
+}
+
+// Returns the slosh's two parts one tick later.
+fn rock(jolt: Swing, slosh: Swing) -> (Int, Int) {
+  claim 1000 * energy(result.0, result.1) <= 981 * energy(jolt, slosh)
+
+  turned = (slosh_cosine * jolt - slosh_sine * slosh, slosh_sine * jolt + slosh_cosine * slosh)
+  next_jolt = toward_zero(turned.0 / slosh_scale, slosh_friction)
+  next_slosh = toward_zero(turned.1 / slosh_scale, slosh_friction)
+
+  // Rounding and friction can only take energy away.
+  proof smaller_square(next_jolt * slosh_scale, turned.0)
+  proof smaller_square(next_slosh * slosh_scale, turned.1)
+  (next_jolt, next_slosh)
+}
+
 // Returns the loop one tick later, when the head turns at this speed.
-pub fn Loop.after(self, head: Speed) -> Loop {
-  lag = toward_zero((head - @swirl) * (lag_ticks - 1) / lag_ticks, lag_friction)
-  jolt = @jolt + head - @head
-  Loop {
-    head,
-    swirl: head - lag,
-    jolt: toward_zero((slosh_cosine * jolt - slosh_sine * @slosh) / slosh_scale, slosh_friction),
-    slosh: toward_zero((slosh_sine * jolt + slosh_cosine * @slosh) / slosh_scale, slosh_friction),
+fn Loop.after(self, head: Speed) -> Loop {
+  claim never panics
+  claim result.head == head
+
+  // The swirl follows the head, and never overtakes it.
+  claim min(@swirl, head) <= result.swirl <= max(@swirl, head)
+  claim if @swirl != head { result.swirl != @swirl }
+
+  // At any steady speed, the fluid gets calmer with every tick until it has caught up, and stays
+  // so.
+  claim if head == @head {
+    if @unrest() > 0 { result.unrest() < @unrest() } else { result == self }
   }
+
+  lag = toward_zero((head - @swirl) * (lag_ticks - 1) / lag_ticks, lag_friction)
+  (jolt, slosh) = rock(@jolt + head - @head, @slosh)
+  Loop { head, swirl: head - lag, jolt, slosh }
+}
+
+// The fluid at any tick, as the head turns at these speeds and then keeps still forever.
+spec fn fluid_at(speeds: [Speed], tick: Int) -> Loop {
+  if tick <= 0 { return Loop {} }
+  fluid_at(speeds, tick - 1).after(if tick <= speeds.size { speeds[tick - 1] } else { 0 })
+}
+
+pub spec fn flow_at(speeds: [Speed], tick: Int) -> Int { fluid_at(speeds, tick).flow() }
+
+proof fn stays_at_rest(speeds: [Speed], from: Int, tick: Int) {
+  require speeds.size <= from <= tick, fluid_at(speeds, from) == Loop {}
+
+  claim fluid_at(speeds, tick) == Loop {}
+
+  if tick > from { stays_at_rest(speeds, from, tick - 1) }
+}
+
+spec fn are_opposite(a: Loop, b: Loop) -> Bool {
+  a.head == -b.head and a.swirl == -b.swirl and a.jolt == -b.jolt and a.slosh == -b.slosh
+}
+
+proof fn opposite_fluids(a: [Speed], b: [Speed], tick: Int) {
+  require a.size == b.size, every i in 0..a.size { a[i] == -b[i] }
+
+  claim are_opposite(fluid_at(a, tick), fluid_at(b, tick))
+
+  if tick > 0 { opposite_fluids(a, b, tick - 1) }
+}
+
+pub proof fn opposite_turns_give_opposite_flows(a: [Speed], b: [Speed], tick: Int) {
+  require a.size == b.size, every i in 0..a.size { a[i] == -b[i] }
+
+  claim flow_at(a, tick) == -flow_at(b, tick)
+
+  opposite_fluids(a, b, tick)
 }
 
 // Returns the fluid's flow at each tick, as the head turns at these speeds and then keeps still.
 // The list starts at rest, and goes on until the fluid is at rest for good.
 pub fn follow(speeds: [Speed]) -> List<Int> {
+  claim terminates
+  claim result.size >= 1
+  claim every tick, flow in result { flow == flow_at(speeds, tick) }
+  claim every tick: Size {
+    if tick >= result.size - 1 { flow_at(speeds, tick) == 0 }
+  }
+
+  claim if every speed in speeds { speed == 0 } { result == [0] }
+
   var fluid = Loop {}, flows: List<Int> = [0]
-  for speed in speeds {
+  for done, speed in speeds {
+    invariant flows.size == done + 1 and fluid == fluid_at(speeds, done)
+    invariant every tick, flow in flows { flow == flow_at(speeds, tick) }
+
     fluid = fluid.after(speed)
     flows.push(fluid.flow())
   }
 
   while fluid != Loop {} {
+    invariant flows.size > speeds.size and fluid == fluid_at(speeds, flows.size - 1)
+    invariant every tick, flow in flows { flow == flow_at(speeds, tick) }
+    decreases (fluid.head.abs(), fluid.unrest())
+
     fluid = fluid.after(0)
     flows.push(fluid.flow())
   }
 
+  prove every tick: Size {
+    if tick >= flows.size - 1 { flow_at(speeds, tick) == 0 }
+  } by {
+    if tick >= flows.size - 1 { stays_at_rest(speeds, flows.size - 1, tick) }
+  }
+
   // A loop that was never disturbed, or not lately, has been at rest for some time already.
-  while flows.size > 1 and flows[flows.size - 2] == 0 { _ = flows.pop() }
+  while flows.size > 1 and flows[flows.size - 2] == 0 {
+    invariant every tick, flow in flows { flow == flow_at(speeds, tick) }
+    invariant every tick: Size {
+      if tick >= flows.size - 1 { flow_at(speeds, tick) == 0 }
+    }
+
+    _ = flows.pop()
+  }
 
   flows
 }
