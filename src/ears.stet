@@ -42,6 +42,27 @@ pub data Ears {
 }
 
 pub fn tumble(moves: [Move]) -> Ears {
+  claim result.left == left_ear(moves) and result.right == left_ear(routine.mirrored(moves))
+
+  // Each loop answers to turns about its own axis, and to nothing else.
+  claim every axis: Axis {
+    every tick: Size {
+      result.left.track(axis).flow(tick) == fluid.flow_at(routine.speeds_of(moves, axis), tick)
+    }
+  }
+
+  claim every axis: Axis {
+    if every move in moves { move.speed(axis) == 0 } { result.left.track(axis).flows == [0] }
+  }
+
+  // The ears are always opposite, and everything is at rest by the end.
+  claim every axis: Axis {
+    every tick: Size {
+      result.right.track(axis).flow(tick) == -result.left.track(axis).flow(tick)
+        and if tick >= result.ticks { result.left.track(axis).flow(tick) == 0 }
+    }
+  }
+
   left = left_ear(moves)
 
   // The right ear is the left one's mirror image, so it feels what that would in the mirror.
@@ -52,5 +73,23 @@ pub fn tumble(moves: [Move]) -> Ears {
     ticks = max(ticks, max(left.track(axis).settled_at(), right.track(axis).settled_at()))
   }
 
+  prove every axis: Axis {
+    every tick: Size { right.track(axis).flow(tick) == -left.track(axis).flow(tick) }
+  } by {
+    routine.mirrored_speeds_are_opposite(moves, routine.mirrored(moves), axis)
+    fluid.opposite_turns_give_opposite_flows(
+      routine.speeds_of(routine.mirrored(moves), axis),
+      routine.speeds_of(moves, axis),
+      tick,
+    )
+  }
+
   Ears { left, right, ticks }
+}
+
+pub proof fn mirroring_swaps_the_ears(moves: [Move]) {
+  claim tumble(routine.mirrored(moves)).left == tumble(moves).right
+  claim tumble(routine.mirrored(moves)).right == tumble(moves).left
+
+  prove routine.mirrored(routine.mirrored(moves)) == moves
 }

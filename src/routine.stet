@@ -25,14 +25,49 @@ pub fn Move.mirrored(self) -> Move {
 // Returns the same routine, with every turn going the other way.
 pub fn mirrored(moves: [Move]) -> List<Move> { moves.map(move => move.mirrored()) }
 
+// The speeds of `head_speeds`, in a form that proofs can follow a move at a time.
+pub spec fn speeds_of(moves: [Move], axis: Axis) -> [Speed] {
+  move = moves.last() else return []
+  before = speeds_of(moves[..moves.size - 1], axis)
+  before + range_list(0, move.ticks).map(tick => eased(before.last() else 0, move, axis, tick))
+}
+
+spec fn eased(from: Speed, move: Move, axis: Axis, tick: Int) -> Speed {
+  if not 0 <= tick < move.ease_ticks { return move.speed(axis) }
+  from + (move.speed(axis) - from) * (tick + 1) / move.ease_ticks
+}
+
+pub proof fn mirrored_speeds_are_opposite(moves: [Move], reflection: [Move], axis: Axis) {
+  require reflection.size == moves.size
+  require every i in 0..moves.size { reflection[i] == moves[i].mirrored() }
+
+  claim speeds_of(reflection, axis).size == speeds_of(moves, axis).size
+  claim every tick, speed in speeds_of(moves, axis) { speeds_of(reflection, axis)[tick] == -speed }
+
+  if moves.size > 0 {
+    mirrored_speeds_are_opposite(moves[..moves.size - 1], reflection[..moves.size - 1], axis)
+  }
+}
+
 // Returns how fast the head turns about one axis, at each tick.
 pub fn head_speeds(moves: [Move], axis: Axis) -> List<Speed> {
+  claim result == speeds_of(moves, axis)
+  claim if every move in moves { move.speed(axis) == 0 } {
+    every speed in result { speed == 0 }
+  }
+
   var speeds = List<Speed>()
-  for move in moves {
+  for done, move in moves {
+    invariant speeds == speeds_of(moves[..done], axis)
+
+    spec before = speeds
     from = speeds.last() else 0
     for tick in 0..move.ticks {
-      eased = min(tick + 1, move.ease_ticks)
-      speeds.push(wave.between(from, move.speed(axis), eased, move.ease_ticks))
+      invariant speeds
+        == before + range_list(0, tick).map(each_tick => eased(from, move, axis, each_tick))
+
+      progress = min(tick + 1, move.ease_ticks)
+      speeds.push(wave.between(from, move.speed(axis), progress, move.ease_ticks))
     }
   }
 
