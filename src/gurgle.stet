@@ -39,6 +39,8 @@ pub fn Bubbles.new(gurgle: Gurgle, axis: Axis) -> Bubbles {
 
 // Gives a new bubble its chance, once a tick. `note_step` is the note's phase for each frame.
 pub fn Bubbles.stir(edit self, pull: Int, stir: Gain, note_step: Int) {
+  claim if pull == 0 or @percent == 0 { @bubble == old @bubble }
+
   if pull == 0 or @bubble is not none { return }
 
   edit rng = if pull > 0 { @rising } else { @falling }

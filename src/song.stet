@@ -27,18 +27,24 @@ fn Trio.sing(edit self, ear: Ear, tick: Int) -> [Level; tick_frames] {
   middle = @voices[1].sing(ear.tracks[1], tick)
   high = @voices[2].sing(ear.tracks[2], tick)
 
-  // Higher notes sound louder, so they're given less.
-  var chord: [Level; tick_frames] = [0; tick_frames]
-  for frame, edit level in chord {
-    level = (6 * low[frame] + 5 * middle[frame] + 4 * high[frame]) / 15
-  }
+  var levels: [Level; tick_frames] = [0; tick_frames]
+  for frame, edit level in levels { level = chord(low[frame], middle[frame], high[frame]) }
+  levels
+}
 
-  chord
+// Higher notes sound louder, so they're given less.
+fn chord(low: Level, middle: Level, high: Level) -> Level {
+  claim never panics
+
+  (6 * low + 5 * middle + 4 * high) / 15
 }
 
 // Each ear hears a little of the other, as if through the skull. Without that, a split note would
 // hardly throb on headphones, where the two halves never meet.
 fn heard(near: Level, far: Level, fade: Gain) -> Sample {
+  // Whatever the voices sing, the mix fits in a Sample with nothing cut off.
+  claim never panics
+
   wave.scale((4 * near + far) / 5, fade) * wav.max_sample / full
 }
 

@@ -29,12 +29,21 @@ fn own_time(tick: Int, flow: Int) -> Int {
 // A calm note is almost pure, like a rubbed glass. A stirred one is louder, and rings with
 // overtones.
 fn glass(phase: Int, stir: Gain) -> Level {
-  first = wave.sine(phase)
-  second = wave.sine(2 * phase)
-  third = wave.sine(3 * phase)
+  claim never panics
+
+  angle = phase.floor_mod(wave.cycle)
+  first = wave.sine(angle)
+  second = wave.sine(2 * angle)
+  third = wave.sine(3 * angle)
   calm = (36 * first + 4 * second + third) / 64
   stirred = (52 * first + 8 * second + 4 * third) / 64
   wave.between(calm, stirred, stir, full)
+}
+
+fn with_bubbles(note: Level, bubbles: Level) -> Level {
+  claim never panics
+
+  (3 * note + bubbles) / 4
 }
 
 pub type Voice { axis: Axis, tuning: Tuning, bubbles: Bubbles, stir: Gain = 0 }
@@ -58,7 +67,7 @@ pub fn Voice.sing(edit self, track: Track, tick: Int) -> [Level; tick_frames] {
   for frame, edit level in levels {
     stir = wave.between(last_stir, @stir, frame, tick_frames)
     note = glass(wave.between(from, to, frame, tick_frames), stir)
-    level = (3 * note + @bubbles.next_level()) / 4
+    level = with_bubbles(note, @bubbles.next_level())
   }
 
   levels

@@ -33,7 +33,11 @@ pub fn between(from: Int, to: Int, done: Int, whole: Int) -> Int {
   from + (to - from) * done / whole
 }
 
-pub fn scale(level: Level, gain: Gain) -> Level { level * gain / full }
+pub fn scale(level: Level, gain: Gain) -> Level {
+  claim never panics
+
+  level * gain / full
+}
 
 // Rises from silence to full over `length` steps, with no corner at either end, and stays there.
 pub fn rise(elapsed: Size, length: Size) -> Gain {
