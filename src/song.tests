@@ -162,3 +162,13 @@ test "mirroring a routine swaps the ears exactly, gurgle and all" {
   expect sound.left != sound.right
   expect record(mirrored, gurgle: most_gurgle) == Sound { left: sound.right, right: sound.left }
 }
+
+test "the wildest shaking, in the most extreme tunings, starts and ends in silence" {
+  tuning = each(Tuning { root: 55, chord: :seventh }, Tuning { root: 880, chord: :major })
+  shake = "0.66 spins left in 0.165s, 0.66 spins right in 0.165s, ".repeat(8)
+  sound = record("16 cartwheels in 4s, 4 cartwheels right in 1s, {shake}", tuning, most_gurgle)
+  for samples in [sound.left, sound.right] {
+    expect (samples.first_items(48) + samples.last_items(48)).all(sample => sample == 0)
+    expect samples.all(sample => sample.abs() < 30_000)
+  }
+}

@@ -10,3 +10,13 @@ code=0
 "$PROGRAM" "$routine" -o missing/out.wav 2> err || code=$?
 test "$code" = 1
 grep -q 'no such file or folder' err
+
+# Another program's WAV reader agrees on the format, and a long routine is all there.
+"$PROGRAM" 'spin for 10 minutes' -o long.wav
+python3 - <<'END'
+import wave
+with wave.open("long.wav") as sound:
+    assert (sound.getnchannels(), sound.getsampwidth(), sound.getframerate()) == (2, 2, 48000)
+    assert 620 < sound.getnframes() / 48000 < 623
+    assert len(sound.readframes(sound.getnframes())) == 4 * sound.getnframes()
+END
