@@ -107,6 +107,14 @@ proof fn stays_at_rest(speeds: [Speed], from: Int, tick: Int) {
   if tick > from { stays_at_rest(speeds, from, tick - 1) }
 }
 
+proof fn never_stirs(speeds: [Speed], tick: Int) {
+  require every speed in speeds { speed == 0 }
+
+  claim fluid_at(speeds, tick) == Loop {}
+
+  if tick > 0 { never_stirs(speeds, tick - 1) }
+}
+
 spec fn are_opposite(a: Loop, b: Loop) -> Bool {
   a.head == -b.head and a.swirl == -b.swirl and a.jolt == -b.jolt and a.slosh == -b.slosh
 }
@@ -171,6 +179,10 @@ pub fn follow(speeds: [Speed]) -> List<Int> {
     }
 
     _ = flows.pop()
+  }
+
+  prove if every speed in speeds { speed == 0 } { flows.size == 1 } by {
+    never_stirs(speeds, flows.size - 2)
   }
 
   flows
