@@ -91,5 +91,6 @@ pub proof fn mirroring_swaps_the_ears(moves: [Move]) {
   claim tumble(routine.mirrored(moves)).left == tumble(moves).right
   claim tumble(routine.mirrored(moves)).right == tumble(moves).left
 
+  // The right ear feels the mirrored routine, and a second mirror undoes the first.
   prove routine.mirrored(routine.mirrored(moves)) == moves
 }

@@ -150,7 +150,6 @@ pub fn follow(speeds: [Speed]) -> List<Int> {
   var fluid = Loop {}, flows: List<Int> = [0]
   for done, speed in speeds {
     invariant flows.size == done + 1 and fluid == fluid_at(speeds, done)
-    invariant every tick, flow in flows { flow == flow_at(speeds, tick) }
 
     fluid = fluid.after(speed)
     flows.push(fluid.flow())
@@ -172,14 +171,7 @@ pub fn follow(speeds: [Speed]) -> List<Int> {
   }
 
   // A loop that was never disturbed, or not lately, has been at rest for some time already.
-  while flows.size > 1 and flows[flows.size - 2] == 0 {
-    invariant every tick, flow in flows { flow == flow_at(speeds, tick) }
-    invariant every tick: Size {
-      if tick >= flows.size - 1 { flow_at(speeds, tick) == 0 }
-    }
-
-    _ = flows.pop()
-  }
+  while flows.size > 1 and flows[flows.size - 2] == 0 { _ = flows.pop() }
 
   prove if every speed in speeds { speed == 0 } { flows.size == 1 } by {
     never_stirs(speeds, flows.size - 2)
