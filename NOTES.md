@@ -16,3 +16,21 @@
 5. The file doesn't end until the chord has settled.
 6. Nothing clicks or clips in my headphones.
 7. The same routine, options and seed give me the same file.
+
+## Other rules
+- A turn to the left or forward bends its note up in the left ear. The bend is 4% for each turn a
+  second that the fluid lags by, and the lag fades with a time constant of four seconds.
+- A change of speed makes the fluid slosh three times a second. The more sudden, the more slosh.
+- A disturbed note is a little louder and brighter. A fifth of what each ear hears is the
+  other's sound, so that a split note throbs on headphones.
+- The head takes a quarter of a second to ease into each turn, while it eases out of the one before.
+  So a count of turns is nominal, and a sudden stop cuts the last one a little short.
+- A routine that ends with the head moving gets an ordinary stop.
+- The file has 1.5 s of resting chord before the routine and after it has settled, and fades in and
+  out over 0.75 s. It's 16-bit stereo at 48 kHz, and replaces any file of the same name.
+- The score counts from when the head last moves, so a final rest doesn't change it. It goes to
+  standard error.
+- Times are rounded to 0.005 s, which is also the shortest move. A routine lasts at most six hours,
+  since a WAV can't hold much more.
+- A routine or an option that isn't understood exits with 2 and saves nothing. A failed save exits
+  with 1.
