@@ -59,3 +59,46 @@ test "the spec's routine is scored" with scenarios {
     }
   })
 }
+
+fn sound_of(routine: Str, tuning: Tuning, gurgle: Gurgle) -> List<u8> {
+  var bytes = List<u8>()
+  song.write(ears.tumble(parse(routine)), tuning, gurgle, piece => bytes.extend(piece))
+  bytes
+}
+
+test "each option reaches the sound, and the rest keep their defaults" with scenarios {
+  (options, root, chord, percent, seed) = each(
+    ("", 220, Chord.major, 50, 1),
+    ("--root 55", 55, Chord.major, 50, 1),
+    ("--chord minor", 220, Chord.minor, 50, 1),
+    ("--gurgle 0", 220, Chord.major, 0, 1),
+    ("--seed 2", 220, Chord.major, 50, 2),
+    ("--root 880 --chord seventh --gurgle 100 --seed=-7", 880, Chord.seventh, 100, -7),
+  )
+
+  // The counter-turn keeps the file short.
+  routine = "half a spin, 0.44 spins right"
+  expected = sound_of(routine, Tuning { root, chord }, Gurgle { percent, seed })
+  expect (expected == sound_of(routine, Tuning {}, Gurgle {})) == options.is_empty()
+  with_tool(() => {
+    expect run_command("{routine} {options}").exit_code == 0
+    expect read_file_bytes("dizzy.wav") == expected
+  })
+}
+
+test "an option that's just out of range is refused, and nothing is saved" with scenarios {
+  option = each("--root 54", "--root 881", "--gurgle=-1", "--gurgle 101", "--chord sad", "--seed x")
+  with_tool(() => {
+    expect run_command("rest {option}").exit_code == 2
+    expect read_file_bytes("dizzy.wav") is none
+  })
+}
+
+test "a failed save is reported, and there's no score" with scenarios {
+  with_tool(() => {
+    expect run_command("rest -o missing/out.wav") == CommandResult {
+      exit_code: 1,
+      stderr: "dizzy: \"missing/out.wav\": no such file or folder\n",
+    }
+  })
+}

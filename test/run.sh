@@ -6,6 +6,12 @@ routine='two cartwheels, a pirouette and a sudden stop'
 "$PROGRAM" "$routine"
 "$PROGRAM" "$routine" -o - | cmp - dizzy.wav
 
+# Another run with the same seed gives the same file, and one with another seed replaces it.
+"$PROGRAM" "$routine" --seed 7 -o seven.wav
+"$PROGRAM" "$routine" --seed 7 -o - | cmp - seven.wav
+"$PROGRAM" "$routine" --seed 1 -o seven.wav
+cmp seven.wav dizzy.wav
+
 code=0
 "$PROGRAM" "$routine" -o missing/out.wav 2> err || code=$?
 test "$code" = 1
