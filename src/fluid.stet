@@ -86,6 +86,15 @@ fn Loop.after(self, head: Speed) -> Loop {
     if @unrest() > 0 { result.unrest() < @unrest() } else { result == self }
   }
 
+  // Fluid that had caught up is pulled the way that the head's speed changes, be that a start or a
+  // stop. Unless the change is tiny, its slosh pulls about half as hard again as its lag does.
+  spec change = head - @head
+  claim if @unrest() == 0 { (result.flow() - @flow()).sign() == change.sign() }
+  claim if @unrest() == 0 and change.abs() >= turn_per_second / 100 {
+    spec slosh_pull = (result.flow() - result.swirl) * change.sign()
+    45 * change.abs() <= 100 * lag_ticks * slosh_pull <= 55 * change.abs()
+  }
+
   lag = toward_zero((head - @swirl) * (lag_ticks - 1) / lag_ticks, lag_friction)
   (jolt, slosh) = rock(@jolt + head - @head, @slosh)
   Loop { head, swirl: head - lag, jolt, slosh }

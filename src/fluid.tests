@@ -1,3 +1,5 @@
+import math { tau }
+
 fn steady(speed: Speed, seconds: Size) -> List<Speed> {
   List.filled(seconds * ticks_per_second, speed)
 }
@@ -33,6 +35,58 @@ test "a jolt makes the fluid rock three times a second" {
   }
 
   expect rises == [0, 66, 133, 199]
+}
+
+// The flow, in turns a second, so long after the head jumps from rest to one turn a second. The
+// fluid catches up in four seconds. Its slosh rocks three times a second, dies away in half a
+// second, and at first pulls half as hard as the lag does.
+fn step_response(seconds: F64) -> F64 {
+  slosh = (tau * 3.0 * seconds).sin() * (-seconds / 0.5).exp() / (tau * 3.0)
+  1.0 - (-seconds / 4.0).exp() + slosh / 2.0 / 4.0
+}
+
+type Held = Int where 1 <= it <= 60
+type Jerks = List<(Speed, Held)> where it.size <= 6
+
+test "any jerky motion lags and sloshes as the sum of its jolts would" (jerks: Jerks) {
+  flows = follow(jerks.flat_map(((speed, held)) => List.filled(held, speed)))
+  var jolts = List<(Int, F64)>(), tick = 0, last = 0
+  for (speed, held) in jerks + [(0, 1)] {
+    jolts.push((tick, F64(speed - last) / F64(turn_per_second)))
+    tick += held
+    last = speed
+  }
+
+  for now, flow in flows.first_items(2 * ticks_per_second) {
+    expected = jolts
+      .filter(jolt => jolt.0 < now)
+      .map(((at, size)) => size * step_response(F64(now - at) / F64(ticks_per_second)))
+      .sum()
+
+    // Friction, which the model leaves out, takes up to 1,250 a tick. The rest is under 1% of
+    // the slosh's size.
+    allowed =
+      F64(1250 * (now + 1)) / F64(turn_per_second) + jolts.map(jolt => jolt.1.abs()).sum() * 0.0002
+
+    expect (F64(flow) / F64(turn_per_second) - expected).abs() <= allowed
+  }
+}
+
+// The furthest that the slosh takes the fluid from its swirl, in a stop that takes so many ticks.
+fn greatest_slosh(speed: Speed, stop_ticks: Int) -> Int {
+  var fluid = Loop { head: speed, swirl: speed }, greatest = 0
+  for tick in 1..=stop_ticks + ticks_per_second {
+    fluid = fluid.after(speed * max(stop_ticks - tick, 0) / stop_ticks)
+    greatest = max(greatest, (fluid.flow() - fluid.swirl).abs())
+  }
+
+  greatest
+}
+
+test "the more sudden a stop, the more it sloshes" {
+  speed = each(turn_per_second / 2, -turn_per_second, max_speed)
+  sloshes = List.filled_by(200, i => greatest_slosh(speed, 2 * (i + 1)))
+  for i in 1..sloshes.size { expect sloshes[i - 1] > sloshes[i] > 0 }
 }
 
 test "the worst shaking settles within half a minute" (speeds: List<Speed>, hold: u8) {

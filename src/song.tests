@@ -1,31 +1,12 @@
 // These tests listen to the finished WAV.
 import math { tau }
+import ./listen { Sound, record, record_until, second, start }
 import ./parse { parse }
 import ./tuning { Chord }
 
-const second = 48_000
 const most_gurgle = Gurgle { percent: 100 }
-const start = second * 3 / 2  // The frame at which the routine begins.
 
 const example = "two cartwheels, a pirouette and a sudden stop"
-
-data Sound { left: List<Int> = [], right: List<Int> = [] }
-
-fn record(
-  routine: Str,
-  tuning: Tuning = Tuning {},
-  gurgle: Gurgle = Gurgle { percent: 0 },
-) -> Sound {
-  var bytes = List<u8>(), sound = Sound {}
-  write(ears.tumble(parse(routine)), tuning, gurgle, piece => bytes.extend(piece))
-  expect bytes.le32(40) == u32(bytes.size - 44)
-  for frame in bytes[44..].chunks(4) {
-    sound.left.push(i16.wrap(frame.load_le16(0)))
-    sound.right.push(i16.wrap(frame.load_le16(2)))
-  }
-
-  sound
-}
 
 // How strongly this pitch sounds in a quarter of a second.
 fn strength(samples: [Int], at: Int, hertz: Int) -> F64 {
@@ -75,6 +56,40 @@ test "a steady spin heals the chord, and a stop swings it the other way and drai
   expect sound.bends(start + 21 * second) == ([0, 0, 0], [0, 0, 0])
   expect sound.bends(start + 24 * second) == ([0, 0, -13], [0, 0, 13])
   expect sound.bends(start + 30 * second) == ([0, 0, -3], [0, 0, 3])
+}
+
+// The pirouette's bend in each fiftieth of a second, for this long after the head begins to stop.
+// It has spun for long enough that the first slosh is gone.
+fn bends_after(stop: Str, fiftieths: Int) -> List<F64> {
+  stop_at = start + 4 * second
+  end = stop_at + fiftieths * second / 50 + second / 10
+  moves = parse("4 pirouettes, {stop}")
+  sound = record_until(end, moves, Tuning { root: 440 }, Gurgle { percent: 0 })
+  List.filled_by(fiftieths, i => sound.bend_percent(stop_at + i * second / 50, 1100.0))
+}
+
+test "a sudden stop makes the note wobble three times a second, until the slosh dies away" {
+  bends = bends_after("sudden stop", 150)
+  crests = List.filled_by(148, i => i + 1).filter(i => bends[i] > max(bends[i - 1], bends[i + 1]))
+  expect crests.first_items(4) == [9, 26, 42, 59]  // A third of a second apart.
+
+  // The lag alone would leave the note 2.4% flat, and rising smoothly.
+  expect bends[9] - bends[17] > 2.0
+  expect bends[130..].is_sorted()
+}
+
+// How far the bend goes back and forth, beyond the one trip down and back up that the lag makes.
+fn wobble(bends: [F64]) -> F64 {
+  traveled = List.filled_by(bends.size - 1, i => (bends[i + 1] - bends[i]).abs()).sum()
+  lowest = bends.min() else panic("there are bends")
+  traveled - (bends[0] - lowest) - (bends[bends.size - 1] - lowest)
+}
+
+test "a more sudden stop is heard to slosh more" {
+  sudden = wobble(bends_after("sudden stop", 150))
+  ordinary = wobble(bends_after("stop", 150))
+  gentle = wobble(bends_after("gentle stop", 150))
+  expect sudden > 2.0 * ordinary and ordinary > 1.0 and gentle < 0.1
 }
 
 test "a split note throbs in each ear" {
