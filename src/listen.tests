@@ -71,3 +71,36 @@ pub fn Sound.bend_percent(self, at: Int, hertz: F64) -> F64 {
   gained = @phase_near(at + gap, hertz) - @phase_near(at - gap, hertz) - expected
   100.0 * (gained - gained.round()) / expected
 }
+
+// A click has every pitch in it at once, so it shows above the highest that the music has. This is
+// the loudest that it gets up there, in either ear, where rounding to 16 bits alone gives about
+// 1.5. The filter is a 12th-order Butterworth, and the sound is taken to follow silence.
+pub fn Sound.peak_above(self, hertz: F64) -> F64 {
+  var peak = 0.0
+  for samples in [@left, @right] {
+    var signal = samples.map(sample => F64(sample))
+    for stage in 0..6 {
+      high_pass(edit signal, hertz, (tau * F64(2 * stage + 1) / 48.0).cos())
+    }
+
+    for value in signal { peak = max(peak, value.abs()) }
+  }
+
+  peak
+}
+
+fn high_pass(edit signal: [F64], hertz: F64, damping: F64) {
+  angle = tau * hertz / F64(second)
+  cosine = angle.cos()
+  alpha = angle.sin() * damping
+  var in_1 = 0.0, in_2 = 0.0, out_1 = 0.0, out_2 = 0.0
+  for edit value in signal {
+    fed = (1.0 + cosine) / 2.0 * (value - 2.0 * in_1 + in_2)
+    out = (fed + 2.0 * cosine * out_1 - (1.0 - alpha) * out_2) / (1.0 + alpha)
+    in_2 = in_1
+    in_1 = value
+    out_2 = out_1
+    out_1 = out
+    value = out
+  }
+}

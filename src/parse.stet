@@ -143,7 +143,11 @@ fn keeping_still(phrase: Phrase, least_ticks: Size) -> Move {
   stopping = stop(phrase.pace else :normal)
   time = phrase.time else return Move { ..stopping, ticks: max(stopping.ticks, least_ticks) }
   ticks = ticks_in(time.seconds)
-  Move { turn: none, ticks, ease_ticks: if time.sets_pace { ticks } else { stopping.ease_ticks } }
+  if not time.sets_pace { return Move { ..stopping, ticks } }
+
+  // Anything quicker than a sudden stop would jerk a note's pitch hard enough to click.
+  eased = max(ticks, ease_ticks(:fast))
+  Move { turn: none, ticks: eased, ease_ticks: eased }
 }
 
 fn read_move(tokens: [Token]) -> Move {
@@ -159,8 +163,17 @@ fn read_move(tokens: [Token]) -> Move {
   }
 }
 
-// The routine that's returned always ends with the head still.
 pub fn parse(text: Str) -> List<Move> {
+  // The head takes at least 0.05 s over any change of speed, since a quicker one would click.
+  claim if succeeds {
+    every move in result { 20 * move.ease_ticks >= ticks_per_second }
+  }
+
+  // The routine ends with a whole stop, so its end is no such change either.
+  claim if succeeds {
+    result.last() is some(end) and end.turn is none and end.ticks >= end.ease_ticks
+  }
+
   tokens = words.tokens(text) catch e { fail Mistake { problem: :unknown_word, text: e.text } }
   var moves = List<Move>(), ticks = 0
   for said in tokens.split_where(token => token.word == :separator) {

@@ -27,6 +27,8 @@ expect first_move("8 pirouettes in 2s") == turn(:pirouette, 4.0, 400)
 expect first_move("keep spinning steadily for a minute") == turn(:pirouette, 1.0, 12_000)
 expect first_move("a gentle stop") == still(400, 400)
 expect first_move("stop in 3 seconds") == still(600, 600)
+expect first_move("stop in 0.055s") == still(11, 11)
+expect first_move("stop in 0.005s") == first_move("sudden stop")
 expect first_move("stop suddenly for 3 seconds") == still(600, 10)
 expect first_move("rest") == still(200, 50)
 expect first_move("stand still for six hours") == still(4_320_000, 50)

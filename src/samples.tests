@@ -20,3 +20,23 @@ pub fn moves_of(short_moves: [ShortMove]) -> List<Move> {
     }
   })
 }
+
+// A move as it would be typed, with a time in two-hundredths of a second.
+pub type Said = turn(Axis, Tenths, Brief) | stop_in(Brief) | sudden_stop | stop
+pub type Brief = Int where 1 <= it <= 100
+pub type Spoken = List<Said> where 1 <= it.size <= 4
+
+pub fn routine_of(spoken: Spoken) -> Text {
+  spoken
+    .map(said => match said {
+      :turn(axis, tenths, ticks) => {
+        turns = (F64(tenths.abs() * ticks) / 2000.0).to_fixed(4)
+        way = if tenths >= 0 { "" } else if axis == :somersault { "backward" } else { "right" }
+        "{turns} {axis.name} {way} in {(F64(ticks) / 200.0).to_fixed(3)}s"
+      }
+      :stop_in(ticks) => "stop in {(F64(ticks) / 200.0).to_fixed(3)}s"
+      :sudden_stop => Text("sudden stop")
+      :stop => Text("stop")
+    })
+    .join(", ")
+}

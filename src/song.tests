@@ -2,6 +2,7 @@
 import math { tau }
 import ./listen { Sound, record, record_until, second, start }
 import ./parse { parse }
+import ./samples { Spoken, routine_of }
 import ./tuning { Chord }
 
 const most_gurgle = Gurgle { percent: 100 }
@@ -138,6 +139,49 @@ test "bubbles don't click either" {
   }
 
   expect (roughness.map(value => value.abs()).max() else panic("there is sound")) < 40
+}
+
+// No chord's top note is over 2.5 times its root. Bubbles go up to 4.2 times their note, and a bend
+// takes both higher still.
+fn click(sound: Sound, tuning: Tuning) -> F64 { sound.peak_above(F64(22 * tuning.root)) }
+
+// This is 76 dB below full volume.
+const faintest_click = 5.0
+
+// A high tuning leaves little room above it, so a jump has to be larger to show there.
+test "the search for clicks finds a small jump" {
+  (root, jump) = each((55, 10), (220, 20), (880, 70))
+  tuning = Tuning { root }
+  var sound = record_until(second, parse("rest"), tuning, most_gurgle)
+  expect click(sound, tuning) < 2.0
+  for edit sample in sound.right[second - 1000..] { sample += jump }
+  expect click(sound, tuning) > faintest_click
+}
+
+test "the hardest stops don't click, in any chord, low or high" {
+  tuning = Tuning { root: each(55, 880), chord: each(Chord.all) }
+  moves = parse(
+    "2 cartwheels in 0.5s, stop in 0.005s, 2 flips in 0.5s, sudden stop,"
+      + " 2 spins in 0.5s, stop in 0.005s, 2 spins right in 0.5s, stop in 0.02s"
+  )
+
+  sound = record_until(start + 5 * second / 2, moves, tuning, most_gurgle)
+  expect click(sound, tuning) < faintest_click
+}
+
+test "the wildest shaking doesn't click, right to the end of the file" {
+  tuning = Tuning { root: each(55, 880) }
+  shake = "0.66 spins left in 0.165s, 0.66 spins right in 0.165s, ".repeat(8)
+  sound = record("{shake} stop in 0.005s", tuning, most_gurgle)
+  after = List.filled(100, 0)
+  expect click(Sound { left: sound.left + after, right: sound.right + after }, tuning)
+    < faintest_click
+}
+
+test "no routine clicks, whatever the options" (said: Spoken, tuning: Tuning, gurgle: Gurgle) {
+  moves = parse(routine_of(said))
+  end = start + moves.sum(move => move.ticks) * second / 200 + second / 4
+  expect click(record_until(end, moves, tuning, gurgle), tuning) < faintest_click
 }
 
 test "the seed chooses the gurgle, and nothing else" {
