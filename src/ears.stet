@@ -1,16 +1,16 @@
 // What a routine does to the six loops of fluid.
-import ./fluid
+import ./fluid { Flow }
 import ./routine { Move }
 import ./tuning { Axis }
 
 // What happens to one loop.
 pub data Track {
-  flows: List<Int>,    // Its fluid's flow at each tick, until that's at rest for good.
+  flows: List<Flow>,   // Its fluid's flow at each tick, until that's at rest for good.
   head_stops_at: Int,  // The tick from which the head doesn't turn about its axis.
 }
 
 // The fluid is at rest before its track begins, and after it ends.
-pub fn Track.flow(self, tick: Int) -> Int {
+pub fn Track.flow(self, tick: Int) -> Flow {
   if 0 <= tick < @flows.size { @flows[tick] } else { 0 }
 }
 
@@ -18,7 +18,7 @@ pub fn Track.flow(self, tick: Int) -> Int {
 pub fn Track.settled_at(self) -> Int { @flows.size - 1 }
 
 // A track for each axis.
-pub data Ear { tracks: List<Track> }
+pub data Ear { tracks: [Track; 3] }
 
 pub fn Ear.track(self, axis: Axis) -> read Track { @tracks[Int(axis)] }
 
@@ -33,7 +33,15 @@ fn track_of(moves: [Move], axis: Axis) -> Track {
   Track { flows: fluid.follow(speeds), head_stops_at }
 }
 
-fn left_ear(moves: [Move]) -> Ear { Ear { tracks: Axis.all.map(axis => track_of(moves, axis)) } }
+fn left_ear(moves: [Move]) -> Ear {
+  Ear {
+    tracks: [
+      track_of(moves, :cartwheel),
+      track_of(moves, :somersault),
+      track_of(moves, :pirouette),
+    ],
+  }
+}
 
 pub data Ears {
   left: Ear,

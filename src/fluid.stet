@@ -42,7 +42,10 @@ type Loop {
   claim energy(@jolt, @slosh) <= energy(max_slosh, 0)
 
 // How fast the fluid moves.
-fn Loop.flow(self) -> Int { @swirl + @slosh / slosh_divisor }
+const max_flow = max_speed + max_slosh / slosh_divisor
+pub type Flow = Int where -max_flow <= it <= max_flow
+
+fn Loop.flow(self) -> Flow { @swirl + @slosh / slosh_divisor }
 
 // This is zero just when the fluid moves as one with the head, which may be spinning.
 spec fn Loop.unrest(self) -> Int { (@head - @swirl).abs() + energy(@jolt, @slosh) }
@@ -146,7 +149,7 @@ pub proof fn opposite_turns_give_opposite_flows(a: [Speed], b: [Speed], tick: In
 
 // Returns the fluid's flow at each tick, as the head turns at these speeds and then keeps still.
 // The list starts at rest, and goes on until the fluid is at rest for good.
-pub fn follow(speeds: [Speed]) -> List<Int> {
+pub fn follow(speeds: [Speed]) -> List<Flow> {
   claim terminates
   claim result.size >= 1
   claim every tick, flow in result { flow == flow_at(speeds, tick) }
@@ -156,7 +159,7 @@ pub fn follow(speeds: [Speed]) -> List<Int> {
 
   claim if every speed in speeds { speed == 0 } { result == [0] }
 
-  var fluid = Loop {}, flows: List<Int> = [0]
+  var fluid = Loop {}, flows: List<Flow> = [0]
   for done, speed in speeds {
     invariant flows.size == done + 1 and fluid == fluid_at(speeds, done)
 

@@ -1,5 +1,6 @@
 // The bubbles that stirred fluid lets go. The seed chooses them, but only the fluid sets them off.
 import random { Rng }
+import ./timing { Frame, tick_frames }
 import ./tuning { Axis }
 import ./wav
 import ./wave { Gain, Level, full }
@@ -15,13 +16,29 @@ const attack_frames = wav.sample_rate * 6 / 1000
 // At its most, the gurgle waits this many ticks on average between one bubble and the next.
 const shortest_wait = 6
 
-// A short "bloop", whose pitch rises by half as it dies away.
-type Bubble { phase_step: Int, gain: Gain, frames: Size, age: Size = 0 }
+// How far a note's phase goes in a frame. No fluid can take it anywhere near these limits.
+pub type NoteStep = Int where -(1 << 40) <= it <= 1 << 40
 
-fn Bubble.level(self) -> Level {
-  phase = @phase_step * @age + @phase_step * @age * @age / (4 * @frames)
-  envelope = wave.rise(@age, attack_frames) * (full - wave.rise(@age, @frames)) / full
-  wave.scale(wave.scale(wave.sine(phase), envelope), @gain)
+// A short "bloop", whose pitch rises by half as it dies away.
+type Bubble {
+  phase_step: Int where -(1 << 42) <= it <= 1 << 42,
+  gain: Gain,
+  frames: Int where shortest_frames <= it <= longest_frames,
+  age: Int where 0 <= it < longest_frames = 0,  // In frames, at the start of the tick.
+}
+
+fn Bubble.level(self, frame: Frame) -> Level {
+  age = @age + frame
+  if age >= @frames { return 0 }
+
+  rise = (@phase_step * age).mul_div(age, 4 * @frames, :down) else never
+  envelope = wave.rise(age, attack_frames) * (full - wave.rise(age, @frames)) / full
+  wave.scale(wave.scale(wave.sine(@phase_step * age + rise), envelope), @gain)
+}
+
+// Returns the bubble a tick later, unless it has died away by then.
+fn Bubble.older(self) -> Bubble? {
+  if @age + tick_frames < @frames { Bubble { ..self, age: @age + tick_frames } } else { none }
 }
 
 // The bubbles of one loop, which has one at a time. They're drawn by which way the fluid is pulled,
@@ -37,10 +54,12 @@ pub fn Bubbles.new(gurgle: Gurgle, axis: Axis) -> Bubbles {
   }
 }
 
-// Gives a new bubble its chance, once a tick. `note_step` is the note's phase for each frame.
-pub fn Bubbles.stir(edit self, pull: Int, stir: Gain, note_step: Int) {
-  claim if pull == 0 or @percent == 0 { @bubble == old @bubble }
+// Moves on to the next tick, and gives a new bubble its chance.
+pub fn Bubbles.stir(edit self, pull: Int, stir: Gain, note_step: NoteStep) {
+  // Only moving fluid lets a new bubble go.
+  claim if pull == 0 or @percent == 0 { @bubble == (old @bubble)?.older() }
 
+  @bubble = @bubble?.older()
   if pull == 0 or @bubble is not none { return }
 
   edit rng = if pull > 0 { @rising } else { @falling }
@@ -56,11 +75,7 @@ pub fn Bubbles.stir(edit self, pull: Int, stir: Gain, note_step: Int) {
   }
 }
 
-// Returns the next frame of their sound.
-pub fn Bubbles.next_level(edit self) -> Level {
-  edit bubble = @bubble else return 0
-  level = bubble.level()
-  bubble.age += 1
-  if bubble.age >= bubble.frames { @bubble = none }
-  level
+// Their sound at one frame of this tick.
+pub fn Bubbles.level(self, frame: Frame) -> Level {
+  if @bubble is some(bubble) { bubble.level(frame) } else { 0 }
 }

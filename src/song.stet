@@ -1,31 +1,48 @@
 // Mixes the six voices into a WAV, a tick at a time.
 import ./ears { Ear, Ears }
-import ./fluid { ticks_per_second }
 import ./gurgle { Gurgle }
-import ./tuning { Axis, Tuning }
-import ./voice { Voice, tick_frames }
+import ./timing { Frame, Tick, margin_ticks, tick_frames }
+import ./tuning { Tuning }
+import ./voice { Voice }
 import ./wav { Sample }
 import ./wave { Gain, Level, full }
 
-// The resting chord is heard for this long before the routine, and again once it has settled. It
-// fades in and out over the outer half of that time.
-const margin_ticks = ticks_per_second * 3 / 2
+// The chord fades in and out over the outer half of each margin.
 const fade_frames = margin_ticks * tick_frames / 2
 
 // How long the file lasts.
 pub fn total_ticks(ears: Ears) -> Int { margin_ticks + ears.ticks + margin_ticks }
 
-// One ear's voices, in the order of the axes.
-type Trio { voices: List<Voice> }
+// One ear's voices, as they are during one tick.
+type Trio { low: Voice, middle: Voice, high: Voice }
 
 fn Trio.new(tuning: Tuning, gurgle: Gurgle) -> Trio {
-  Trio { voices: Axis.all.map(axis => Voice(axis, tuning, gurgle)) }
+  Trio {
+    low: Voice(:cartwheel, tuning, gurgle),
+    middle: Voice(:somersault, tuning, gurgle),
+    high: Voice(:pirouette, tuning, gurgle),
+  }
 }
 
-fn Trio.sing(edit self, ear: Ear, tick: Int) -> [Level; tick_frames] {
-  low = @voices[0].sing(ear.tracks[0], tick)
-  middle = @voices[1].sing(ear.tracks[1], tick)
-  high = @voices[2].sing(ear.tracks[2], tick)
+fn Trio.after(self, ear: Ear, tick: Tick) -> Trio {
+  Trio {
+    low: @low.after(ear.track(:cartwheel), tick),
+    middle: @middle.after(ear.track(:somersault), tick),
+    high: @high.after(ear.track(:pirouette), tick),
+  }
+}
+
+spec fn Trio.level(self, frame: Frame) -> Level {
+  chord(@low.level(frame), @middle.level(frame), @high.level(frame))
+}
+
+// A whole tick's levels. It's quicker to sing a voice at a time than a frame at a time.
+fn Trio.levels(self) -> [Level; tick_frames] {
+  claim every frame, level in result { level == @level(frame) }
+
+  low = @low.levels()
+  middle = @middle.levels()
+  high = @high.levels()
 
   var levels: [Level; tick_frames] = [0; tick_frames]
   for frame, edit level in levels { level = chord(low[frame], middle[frame], high[frame]) }
@@ -54,18 +71,20 @@ pub fn write<E>(ears: Ears, tuning: Tuning, gurgle: Gurgle, add: fn([u8]) fails 
   frames = ticks * tick_frames
   add(wav.header(frames))
 
-  var left_trio = Trio(tuning, gurgle), right_trio = Trio(tuning, gurgle), bytes = List<u8>()
+  var left = Trio(tuning, gurgle), right = Trio(tuning, gurgle), bytes = List<u8>()
   for tick in 0..ticks {
-    left = left_trio.sing(ears.left, tick - margin_ticks)
-    right = right_trio.sing(ears.right, tick - margin_ticks)
+    left = left.after(ears.left, tick - margin_ticks)
+    right = right.after(ears.right, tick - margin_ticks)
+    left_levels = left.levels()
+    right_levels = right.levels()
     bytes.clear()
     for frame in 0..tick_frames {
       elapsed = tick * tick_frames + frame
       fade = wave.rise(min(elapsed, frames - 1 - elapsed), fade_frames)
       wav.add_frame(
         edit bytes,
-        heard(left[frame], right[frame], fade),
-        heard(right[frame], left[frame], fade),
+        heard(left_levels[frame], right_levels[frame], fade),
+        heard(right_levels[frame], left_levels[frame], fade),
       )
     }
 

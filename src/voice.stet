@@ -2,11 +2,10 @@
 import ./ears { Track }
 import ./fluid { lag_ticks, ticks_per_second, turn_per_second }
 import ./gurgle { Bubbles, Gurgle }
+import ./timing { Frame, Tick, tick_frames }
 import ./tuning { Axis, Tuning, nanoseconds_per_second }
-import ./wav
 import ./wave { Gain, Level, full }
 
-pub const tick_frames = wav.sample_rate / ticks_per_second
 const tick_nanoseconds = nanoseconds_per_second / ticks_per_second
 
 // A head that's one turn a second ahead of its fluid bends the note by this much.
@@ -46,29 +45,52 @@ fn with_bubbles(note: Level, bubbles: Level) -> Level {
   (3 * note + bubbles) / 4
 }
 
-pub type Voice { axis: Axis, tuning: Tuning, bubbles: Bubbles, stir: Gain = 0 }
+// How far a note's wave may go in a tick.
+type Advance = Int where -(1 << 46) <= it <= 1 << 46
+
+// A note, as it is during one tick.
+pub type Voice {
+  axis: Axis,
+  tuning: Tuning,
+  bubbles: Bubbles,
+  phase: Int where -(1 << 60) <= it <= 1 << 60 = 0,  // Where its wave is as the tick begins.
+  advance: Advance = 0,
+  last_stir: Gain = 0,  // How stirred it is as the tick begins,
+  stir: Gain = 0,       // and as it ends.
+}
 
 pub fn Voice.new(axis: Axis, tuning: Tuning, gurgle: Gurgle) -> Voice {
   Voice { axis, tuning, bubbles: Bubbles(gurgle, axis) }
 }
 
-// Returns one tick of sound. The ticks have to be sung in order.
-pub fn Voice.sing(edit self, track: Track, tick: Int) -> [Level; tick_frames] {
-  from = @tuning.phase(@axis, own_time(tick, track.flow(tick)))
-  to = @tuning.phase(@axis, own_time(tick + 1, track.flow(tick + 1)))
+// Returns the voice during `tick`, which has to be the one after its own.
+pub fn Voice.after(self, track: Track, tick: Tick) -> Voice {
+  claim never panics
+  claim terminates
+
+  phase = @tuning.phase(@axis, own_time(tick, track.flow(tick)))
+  advance = @tuning.phase(@axis, own_time(tick + 1, track.flow(tick + 1))) - phase
   pull = track.flow(tick + 1) - track.flow(tick)
 
-  last_stir = @stir
   stirring = full * pull.abs() / (pull.abs() + half_stirred_pull)
-  @stir = stirring.clamp(last_stir - max_stir_step, last_stir + max_stir_step)
-  @bubbles.stir(pull, @stir, (to - from) / tick_frames)
+  stir = stirring.clamp(@stir - max_stir_step, @stir + max_stir_step)
+  var bubbles = @bubbles
+  bubbles.stir(pull, stir, advance / tick_frames)
+  Voice { ..self, bubbles, phase, advance, last_stir: @stir, stir }
+}
+
+pub fn Voice.level(self, frame: Frame) -> Level {
+  claim never panics
+
+  stir = wave.between(@last_stir, @stir, frame, tick_frames)
+  note = glass(@phase + @advance * frame / tick_frames, stir)
+  with_bubbles(note, @bubbles.level(frame))
+}
+
+pub fn Voice.levels(self) -> [Level; tick_frames] {
+  claim every frame, level in result { level == @level(frame) }
 
   var levels: [Level; tick_frames] = [0; tick_frames]
-  for frame, edit level in levels {
-    stir = wave.between(last_stir, @stir, frame, tick_frames)
-    note = glass(wave.between(from, to, frame, tick_frames), stir)
-    level = with_bubbles(note, @bubbles.next_level())
-  }
-
+  for frame, edit level in levels { level = @level(frame) }
   levels
 }

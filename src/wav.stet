@@ -6,7 +6,8 @@ const header_bytes = 44
 const frame_bytes = 4
 
 // A frame is one sample for each ear. The format counts a file's bytes in 32 bits.
-pub type FrameCount = Int where 0 <= it <= (0xffff_ffff - header_bytes) / frame_bytes
+pub const most_frames = (0xffff_ffff - header_bytes) / frame_bytes
+pub type FrameCount = Int where 0 <= it <= most_frames
 
 // A sample that stays clear of both ends of 16 bits, where it would clip.
 pub const max_sample = 30_000
