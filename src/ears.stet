@@ -1,5 +1,5 @@
 // What a routine does to the six loops of fluid.
-import ./fluid { Flow }
+import ./fluid { Flow, max_flow }
 import ./routine { Move }
 import ./tuning { Axis }
 
@@ -13,6 +13,11 @@ pub data Track {
 pub fn Track.flow(self, tick: Int) -> Flow {
   if 0 <= tick < @flows.size { @flows[tick] } else { 0 }
 }
+
+pub type Pull = Int where -2 * max_flow <= it <= 2 * max_flow
+
+// How much the fluid speeds up during a tick. It's this that bends its note.
+pub fn Track.pull(self, tick: Int) -> Pull { @flow(tick + 1) - @flow(tick) }
 
 // The tick from which the fluid stays at rest.
 pub fn Track.settled_at(self) -> Int { @flows.size - 1 }
@@ -33,6 +38,11 @@ fn track_of(moves: [Move], axis: Axis) -> Track {
   Track { flows: fluid.follow(speeds), head_stops_at }
 }
 
+// The tick from which all of its fluid stays at rest.
+fn Ear.settled_at(self) -> Int {
+  max(@tracks[0].settled_at(), max(@tracks[1].settled_at(), @tracks[2].settled_at()))
+}
+
 fn left_ear(moves: [Move]) -> Ear {
   Ear {
     tracks: [
@@ -51,6 +61,10 @@ pub data Ears {
 
 pub fn tumble(moves: [Move]) -> Ears {
   claim result.left == left_ear(moves) and result.right == left_ear(routine.mirrored(moves))
+
+  // It lasts for all of the routine, rests included, and then only until the fluid has settled.
+  claim result.ticks
+    == max(moves.sum(move => move.ticks), max(result.left.settled_at(), result.right.settled_at()))
 
   // Each loop answers to turns about its own axis, and to nothing else.
   claim every axis: Axis {
@@ -76,10 +90,7 @@ pub fn tumble(moves: [Move]) -> Ears {
   // The right ear is the left one's mirror image, so it feels what that would in the mirror.
   right = left_ear(routine.mirrored(moves))
 
-  var ticks = moves.sum(move => move.ticks)
-  for axis in Axis.all {
-    ticks = max(ticks, max(left.track(axis).settled_at(), right.track(axis).settled_at()))
-  }
+  ticks = max(moves.sum(move => move.ticks), max(left.settled_at(), right.settled_at()))
 
   prove every axis: Axis {
     every tick: Size { right.track(axis).flow(tick) == -left.track(axis).flow(tick) }
@@ -98,6 +109,7 @@ pub fn tumble(moves: [Move]) -> Ears {
 pub proof fn mirroring_swaps_the_ears(moves: [Move]) {
   claim tumble(routine.mirrored(moves)).left == tumble(moves).right
   claim tumble(routine.mirrored(moves)).right == tumble(moves).left
+  claim tumble(routine.mirrored(moves)).ticks == tumble(moves).ticks
 
   // The right ear feels the mirrored routine, and a second mirror undoes the first.
   prove routine.mirrored(routine.mirrored(moves)) == moves

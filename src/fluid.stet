@@ -41,10 +41,10 @@ type Loop {
 }
   claim energy(@jolt, @slosh) <= energy(max_slosh, 0)
 
-// How fast the fluid moves.
-const max_flow = max_speed + max_slosh / slosh_divisor
+pub const max_flow = max_speed + max_slosh / slosh_divisor
 pub type Flow = Int where -max_flow <= it <= max_flow
 
+// How fast the fluid moves.
 fn Loop.flow(self) -> Flow { @swirl + @slosh / slosh_divisor }
 
 // This is zero just when the fluid moves as one with the head, which may be spinning.

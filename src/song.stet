@@ -1,17 +1,25 @@
 // Mixes the six voices into a WAV, a tick at a time.
+part promises
+
 import ./ears { Ear, Ears }
 import ./gurgle { Gurgle }
-import ./timing { Frame, Tick, margin_ticks, tick_frames }
+import ./routine { Move }
+import ./timing { Frame, Tick, last_tick, margin_ticks, tick_frames }
 import ./tuning { Tuning }
-import ./voice { Voice }
+import ./voice { Voice, voice_at }
 import ./wav { Sample }
 import ./wave { Gain, Level, full }
 
 // The chord fades in and out over the outer half of each margin.
 const fade_frames = margin_ticks * tick_frames / 2
 
+type FileTicks = Int where 0 <= it <= last_tick
+
 // How long the file lasts.
-pub fn total_ticks(ears: Ears) -> Int { margin_ticks + ears.ticks + margin_ticks }
+pub spec fn total_ticks(ears: Ears) -> Int { margin_ticks + ears.ticks + margin_ticks }
+
+// `write` stops at a guard if this is false, which the parser's limit of six hours prevents.
+pub spec fn fits_in_a_wav(ears: Ears) -> Bool { 0 <= total_ticks(ears) <= last_tick }
 
 // One ear's voices, as they are during one tick.
 type Trio { low: Voice, middle: Voice, high: Voice }
@@ -34,6 +42,14 @@ fn Trio.after(self, ear: Ear, tick: Tick) -> Trio {
 
 spec fn Trio.level(self, frame: Frame) -> Level {
   chord(@low.level(frame), @middle.level(frame), @high.level(frame))
+}
+
+spec fn trio_at(ear: Ear, tuning: Tuning, gurgle: Gurgle, tick: Tick) -> Trio {
+  Trio {
+    low: voice_at(:cartwheel, tuning, gurgle, ear.track(:cartwheel), tick),
+    middle: voice_at(:somersault, tuning, gurgle, ear.track(:somersault), tick),
+    high: voice_at(:pirouette, tuning, gurgle, ear.track(:pirouette), tick),
+  }
 }
 
 // A whole tick's levels. It's quicker to sing a voice at a time than a frame at a time.
@@ -65,29 +81,95 @@ fn heard(near: Level, far: Level, fade: Gain) -> Sample {
   wave.scale((4 * near + far) / 5, fade) * wav.max_sample / full
 }
 
+fn heard_in_both(left: Level, right: Level, fade: Gain) -> (Sample, Sample) {
+  (heard(left, right, fade), heard(right, left, fade))
+}
+
+// How loud one frame is, in a file that lasts so many ticks.
+fn fade_at(ticks: FileTicks, tick: Tick, frame: Frame) -> Gain {
+  claim never panics
+
+  elapsed = (margin_ticks + tick) * tick_frames + frame
+  remaining = max(ticks * tick_frames - 1 - elapsed, 0)
+  wave.rise(min(elapsed, remaining), fade_frames)
+}
+
+// The left and right samples at any frame of the file.
+pub spec fn sound_at(
+  ears: Ears,
+  tuning: Tuning,
+  gurgle: Gurgle,
+  tick: Tick,
+  frame: Frame,
+) -> (Int, Int) {
+  require fits_in_a_wav(ears)
+
+  left = trio_at(ears.left, tuning, gurgle, tick).level(frame)
+  right = trio_at(ears.right, tuning, gurgle, tick).level(frame)
+  heard_in_both(left, right, fade_at(total_ticks(ears), tick, frame))
+}
+
+// Every piece of the file goes through here, so that claims can say what's in it.
+fn send<E>(piece: [u8], add: fn([u8]) fails E) { add(piece) }
+
 // Passes the bytes of a WAV file to `add`, in order.
 pub fn write<E>(ears: Ears, tuning: Tuning, gurgle: Gurgle, add: fn([u8]) fails E) {
-  ticks = total_ticks(ears)
-  frames = ticks * tick_frames
-  add(wav.header(frames))
+  // The file is a header, and then every tick of `sound_at`.
+  claim if succeeds { send.calls.size == 1 + total_ticks(ears) } except [add]
+  claim before send(piece, _) {
+    if send.calls.size == 0 {
+      piece == wav.header(total_ticks(ears) * tick_frames)
+    } else {
+      piece.size == 4 * tick_frames and every frame in 0..tick_frames {
+        wav.frame_in(piece, frame)
+          == sound_at(ears, tuning, gurgle, send.calls.size - 1 - margin_ticks, frame)
+      }
+    }
+  } except [add]
+
+  ticks: FileTicks = margin_ticks + ears.ticks + margin_ticks
+  send(wav.header(ticks * tick_frames), add)
 
   var left = Trio(tuning, gurgle), right = Trio(tuning, gurgle), bytes = List<u8>()
-  for tick in 0..ticks {
-    left = left.after(ears.left, tick - margin_ticks)
-    right = right.after(ears.right, tick - margin_ticks)
-    left_levels = left.levels()
-    right_levels = right.levels()
-    bytes.clear()
-    for frame in 0..tick_frames {
-      elapsed = tick * tick_frames + frame
-      fade = wave.rise(min(elapsed, frames - 1 - elapsed), fade_frames)
-      wav.add_frame(
-        edit bytes,
-        heard(left_levels[frame], right_levels[frame], fade),
-        heard(right_levels[frame], left_levels[frame], fade),
-      )
+  for tick in -margin_ticks..ticks - margin_ticks {
+    invariant send.calls.size == 1 + margin_ticks + tick
+    invariant if tick == -margin_ticks {
+      identical(left, Trio(tuning, gurgle)) and identical(right, Trio(tuning, gurgle))
+    } else {
+      identical(left, trio_at(ears.left, tuning, gurgle, tick - 1))
+        and identical(right, trio_at(ears.right, tuning, gurgle, tick - 1))
     }
 
-    add(bytes)
+    left = left.after(ears.left, tick)
+    right = right.after(ears.right, tick)
+    prove identical(left, trio_at(ears.left, tuning, gurgle, tick))
+    prove identical(right, trio_at(ears.right, tuning, gurgle, tick))
+    prove fits_in_a_wav(ears)
+    mix(edit bytes, left, right, ticks, tick)
+    send(bytes, add)
+  }
+}
+
+// Replaces `bytes` with one tick of the file.
+fn mix(edit bytes: List<u8>, left: Trio, right: Trio, ticks: FileTicks, tick: Tick) {
+  claim bytes.size == 4 * tick_frames
+  claim every frame in 0..tick_frames {
+    wav.frame_in(bytes, frame)
+      == heard_in_both(left.level(frame), right.level(frame), fade_at(ticks, tick, frame))
+  }
+
+  left_levels = left.levels()
+  right_levels = right.levels()
+  bytes.clear()
+  for frame in 0..tick_frames {
+    invariant bytes.size == 4 * frame
+    invariant every done in 0..frame {
+      wav.frame_in(bytes, done)
+        == heard_in_both(left_levels[done], right_levels[done], fade_at(ticks, tick, done))
+    }
+
+    (in_left, in_right) =
+      heard_in_both(left_levels[frame], right_levels[frame], fade_at(ticks, tick, frame))
+    wav.add_frame(edit bytes, in_left, in_right)
   }
 }

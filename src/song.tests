@@ -209,7 +209,7 @@ test "more gurgle is more, and the ears have their own bubbles" {
 }
 
 test "mirroring a routine swaps the ears exactly, gurgle and all" {
-  (routine, mirrored) = each(
+  (written, mirrored) = each(
     (example, "two cartwheels right, a pirouette right and a sudden stop"),
     (
       "a backflip in 0.7s, 3 fast spins right, rest",
@@ -217,9 +217,20 @@ test "mirroring a routine swaps the ears exactly, gurgle and all" {
     ),
   )
 
-  sound = record(routine, gurgle: most_gurgle)
+  sound = record(written, gurgle: most_gurgle)
   expect sound.left != sound.right
   expect record(mirrored, gurgle: most_gurgle) == Sound { left: sound.right, right: sound.left }
+}
+
+test "mirroring any routine swaps the ears, whatever the options" (
+  said: Spoken,
+  tuning: Tuning,
+  gurgle: Gurgle,
+) {
+  moves = parse(routine_of(said))
+  end = start + moves.sum(move => move.ticks) * second / 200 + second / 4
+  expect record_until(end, routine.mirrored(moves), tuning, gurgle)
+    == record_until(end, moves, tuning, gurgle).swapped()
 }
 
 test "the wildest shaking, in the most extreme tunings, starts and ends in silence" {

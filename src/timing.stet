@@ -10,5 +10,8 @@ pub type Frame = Int where 0 <= it < tick_frames
 // The resting chord is heard for this long before the routine, and again once it has settled.
 pub const margin_ticks = ticks_per_second * 3 / 2
 
+// No WAV has room for more.
+pub const last_tick = wav.most_frames / tick_frames
+
 // A time in a WAV, counted from when the routine begins.
-pub type Tick = Int where -margin_ticks <= it <= wav.most_frames / tick_frames
+pub type Tick = Int where -margin_ticks <= it <= last_tick

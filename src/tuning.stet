@@ -21,12 +21,29 @@ pub data Tuning { root: Root = 220, chord: Chord = :major }
 
 pub const nanoseconds_per_second = 1_000_000_000
 
-// Returns how far a note's wave has come, after so many nanoseconds at its resting pitch.
-pub fn Tuning.phase(self, axis: Axis, nanoseconds: Int) -> Int {
+// A time in a file. No WAV lasts a day.
+const day = 24 * 3600 * nanoseconds_per_second
+pub type Nanoseconds = Int where -day <= it <= day
+
+pub type Phase = Int where -(1 << 60) <= it <= 1 << 60
+
+// In this long, every note of every chord makes a whole number of cycles.
+pub const period_seconds = 20
+pub type Cycles = Int where 55 * period_seconds <= it <= 2200 * period_seconds
+
+// How many cycles a note makes in that time, at its resting pitch.
+pub fn Tuning.cycles(self, axis: Axis) -> Cycles {
+  claim never panics
+  claim result * @chord.ratios[0] == period_seconds * @root * @chord.ratios[Int(axis)]
+
   ratios = @chord.ratios
-  nanoseconds.mul_div(
-    @root * ratios[Int(axis)] * wave.cycle,
-    ratios[0] * nanoseconds_per_second,
-    :floor,
-  ) else panic("no WAV is long enough to overflow a phase")
+  @root * (period_seconds * ratios[Int(axis)] / ratios[0])
+}
+
+// Returns how far a note's wave has come, after so many nanoseconds at its resting pitch.
+pub fn Tuning.phase(self, axis: Axis, nanoseconds: Nanoseconds) -> Phase {
+  claim never panics
+
+  nanoseconds.mul_div(@cycles(axis) * wave.cycle, period_seconds * nanoseconds_per_second, :floor)
+    else panic("no WAV is long enough to overflow a phase")
 }

@@ -1,9 +1,9 @@
 // The note that one loop sings.
-import ./ears { Track }
-import ./fluid { lag_ticks, ticks_per_second, turn_per_second }
+import ./ears { Pull, Track }
+import ./fluid { Flow, lag_ticks, ticks_per_second, turn_per_second }
 import ./gurgle { Bubbles, Gurgle }
-import ./timing { Frame, Tick, tick_frames }
-import ./tuning { Axis, Tuning, nanoseconds_per_second }
+import ./timing { Frame, Tick, last_tick, margin_ticks, tick_frames }
+import ./tuning { Axis, Nanoseconds, Phase, Tuning, nanoseconds_per_second }
 import ./wave { Gain, Level, full }
 
 const tick_nanoseconds = nanoseconds_per_second / ticks_per_second
@@ -20,9 +20,19 @@ const max_stir_step = full / (ticks_per_second / 10)
 // Each note keeps its own time, which runs ahead of the clock in proportion to the fluid's flow. So
 // the note bends just while the fluid is being pulled along, and when the fluid is back at rest,
 // the note is back in step with the other ear's, and not only back in tune.
-fn own_time(tick: Int, flow: Int) -> Int {
+fn own_time(tick: Int, flow: Flow) -> Nanoseconds {
+  require -margin_ticks <= tick <= last_tick + 1
+
   lead = flow * (bend_percent * lag_ticks * tick_nanoseconds / 100) / turn_per_second
   tick * tick_nanoseconds + lead
+}
+
+// How stirred a note is after one more tick, in which its fluid is pulled this hard.
+fn next_stir(stir: Gain, pull: Pull) -> Gain {
+  claim never panics
+
+  stirring = full * pull.abs() / (pull.abs() + half_stirred_pull)
+  stirring.clamp(stir - max_stir_step, stir + max_stir_step)
 }
 
 // A calm note is almost pure, like a rubbed glass. A stirred one is louder, and rings with
@@ -53,7 +63,7 @@ pub type Voice {
   axis: Axis,
   tuning: Tuning,
   bubbles: Bubbles,
-  phase: Int where -(1 << 60) <= it <= 1 << 60 = 0,  // Where its wave is as the tick begins.
+  phase: Phase = 0,  // Where its wave is as the tick begins.
   advance: Advance = 0,
   last_stir: Gain = 0,  // How stirred it is as the tick begins,
   stir: Gain = 0,       // and as it ends.
@@ -67,13 +77,12 @@ pub fn Voice.new(axis: Axis, tuning: Tuning, gurgle: Gurgle) -> Voice {
 pub fn Voice.after(self, track: Track, tick: Tick) -> Voice {
   claim never panics
   claim terminates
+  claim result.axis == @axis and result.tuning == @tuning
 
   phase = @tuning.phase(@axis, own_time(tick, track.flow(tick)))
   advance = @tuning.phase(@axis, own_time(tick + 1, track.flow(tick + 1))) - phase
-  pull = track.flow(tick + 1) - track.flow(tick)
-
-  stirring = full * pull.abs() / (pull.abs() + half_stirred_pull)
-  stir = stirring.clamp(@stir - max_stir_step, @stir + max_stir_step)
+  pull = track.pull(tick)
+  stir = next_stir(@stir, pull)
   var bubbles = @bubbles
   bubbles.stir(pull, stir, advance / tick_frames)
   Voice { ..self, bubbles, phase, advance, last_stir: @stir, stir }
@@ -93,4 +102,19 @@ pub fn Voice.levels(self) -> [Level; tick_frames] {
   var levels: [Level; tick_frames] = [0; tick_frames]
   for frame, edit level in levels { level = @level(frame) }
   levels
+}
+
+// The voice during any tick of the file.
+pub spec fn voice_at(
+  axis: Axis,
+  tuning: Tuning,
+  gurgle: Gurgle,
+  track: Track,
+  tick: Tick,
+) -> Voice {
+  decreases tick + margin_ticks
+  claim result.axis == axis and result.tuning == tuning
+
+  if tick == -margin_ticks { return Voice(axis, tuning, gurgle).after(track, tick) }
+  voice_at(axis, tuning, gurgle, track, tick - 1).after(track, tick)
 }
