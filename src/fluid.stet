@@ -151,7 +151,7 @@ pub proof fn opposite_turns_give_opposite_flows(a: [Speed], b: [Speed], tick: In
 // The list starts at rest, and goes on until the fluid is at rest for good.
 pub fn follow(speeds: [Speed]) -> List<Flow> {
   claim terminates
-  claim result.size >= 1
+  claim result.size >= 1 and result[0] == 0
   claim every tick, flow in result { flow == flow_at(speeds, tick) }
   claim every tick: Size {
     if tick >= result.size - 1 { flow_at(speeds, tick) == 0 }

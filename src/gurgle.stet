@@ -54,6 +54,11 @@ pub fn Bubbles.new(gurgle: Gurgle, axis: Axis) -> Bubbles {
   }
 }
 
+// Whether no bubble has started in this many ticks, counting the present one.
+pub spec fn Bubbles.none_started_in(self, ticks: Int) -> Bool {
+  if @bubble is some(bubble) { bubble.age >= ticks * tick_frames } else { true }
+}
+
 // Moves on to the next tick, and gives a new bubble its chance.
 pub fn Bubbles.stir(edit self, pull: Int, stir: Gain, note_step: NoteStep) {
   // Only moving fluid lets a new bubble go.

@@ -22,3 +22,138 @@ pub proof fn mirroring_swaps_the_channels(
 
   ears.mirroring_swaps_the_ears(moves)
 }
+
+// The resting chord. It depends on neither the routine nor the gurgle.
+spec fn resting_chord(tuning: Tuning, tick: Tick, frame: Frame) -> Level {
+  chord(
+    calm_level(tuning, :cartwheel, 0, tick, frame),
+    calm_level(tuning, :somersault, 0, tick, frame),
+    calm_level(tuning, :pirouette, 0, tick, frame),
+  )
+}
+
+// Whether both ears hear the resting chord at this frame, and nothing else.
+spec fn is_resting(ears: Ears, tuning: Tuning, gurgle: Gurgle, tick: Tick, frame: Frame) -> Bool {
+  require fits_in_a_wav(ears)
+
+  level = resting_chord(tuning, tick, frame)
+  sample = heard(level, level, fade_at(total_ticks(ears), tick, frame))
+  sound_at(ears, tuning, gurgle, tick, frame) == (sample, sample)
+}
+
+spec fn has_been_still(track: Track, tick: Int) -> Bool {
+  every past in tick + 1 - calming_ticks..=tick + 1 { track.flow(past) == 0 }
+}
+
+proof fn a_still_ear_rests(ear: Ear, tuning: Tuning, gurgle: Gurgle, tick: Tick, frame: Frame) {
+  require every axis: Axis { has_been_still(ear.track(axis), tick) }
+
+  claim trio_at(ear, tuning, gurgle, tick).level(frame) == resting_chord(tuning, tick, frame)
+
+  prove has_been_still(ear.track(:cartwheel), tick)
+  prove has_been_still(ear.track(:somersault), tick)
+  prove has_been_still(ear.track(:pirouette), tick)
+
+  voice.unpulled_fluid_sings_a_calm_note(
+    :cartwheel,
+    tuning,
+    gurgle,
+    ear.track(:cartwheel),
+    tick,
+    frame,
+  )
+  voice.unpulled_fluid_sings_a_calm_note(
+    :somersault,
+    tuning,
+    gurgle,
+    ear.track(:somersault),
+    tick,
+    frame,
+  )
+  voice.unpulled_fluid_sings_a_calm_note(
+    :pirouette,
+    tuning,
+    gurgle,
+    ear.track(:pirouette),
+    tick,
+    frame,
+  )
+}
+
+pub proof fn a_motionless_head_hears_only_the_resting_chord(
+  moves: [Move],
+  tuning: Tuning,
+  gurgle: Gurgle,
+  tick: Tick,
+  frame: Frame,
+) {
+  require fits_in_a_wav(ears.tumble(moves))
+  require every move in moves { move.turn is none }
+
+  spec tumbled = ears.tumble(moves)
+  claim is_resting(tumbled, tuning, gurgle, tick, frame)
+
+  a_still_ear_rests(tumbled.left, tuning, gurgle, tick, frame)
+  a_still_ear_rests(tumbled.right, tuning, gurgle, tick, frame)
+}
+
+// A turn leaves the other two notes alone, in both ears.
+pub proof fn an_unturned_loop_sings_its_resting_note(
+  moves: [Move],
+  axis: Axis,
+  tuning: Tuning,
+  gurgle: Gurgle,
+  tick: Tick,
+  frame: Frame,
+) {
+  require every move in moves { move.turn?.axis != axis }
+
+  spec left = ears.tumble(moves).left.track(axis)
+  spec right = ears.tumble(moves).right.track(axis)
+  claim voice_at(axis, tuning, gurgle, left, tick).level(frame)
+    == calm_level(tuning, axis, 0, tick, frame)
+  claim voice_at(axis, tuning, gurgle, right, tick).level(frame)
+    == calm_level(tuning, axis, 0, tick, frame)
+
+  voice.unpulled_fluid_sings_a_calm_note(axis, tuning, gurgle, left, tick, frame)
+  voice.unpulled_fluid_sings_a_calm_note(axis, tuning, gurgle, right, tick, frame)
+}
+
+// The file's first 1.5 s and its last 1.375 s are the resting chord, and so is anything that a
+// longer file would have had.
+pub proof fn every_file_begins_and_ends_at_rest(
+  moves: [Move],
+  tuning: Tuning,
+  gurgle: Gurgle,
+  tick: Tick,
+  frame: Frame,
+) {
+  require fits_in_a_wav(ears.tumble(moves))
+
+  spec tumbled = ears.tumble(moves)
+  spec elapsed = margin_ticks + tick
+  claim if elapsed < 300 or elapsed >= total_ticks(tumbled) - 275 {
+    is_resting(tumbled, tuning, gurgle, tick, frame)
+  }
+
+  if elapsed < 300 or elapsed >= total_ticks(tumbled) - 275 {
+    a_still_ear_rests(tumbled.left, tuning, gurgle, tick, frame)
+    a_still_ear_rests(tumbled.right, tuning, gurgle, tick, frame)
+  }
+}
+
+// The resting chord doesn't drift, however long it's held.
+pub proof fn the_resting_chord_repeats_exactly(
+  tuning: Tuning,
+  tick: Tick,
+  later: Tick,
+  frame: Frame,
+) {
+  require later == tick + 20 * ticks_per_second
+
+  claim resting_chord(tuning, later, frame) == resting_chord(tuning, tick, frame)
+
+  voice.a_calm_note_repeats(tuning, :cartwheel, tick, later, frame)
+  voice.a_calm_note_repeats(tuning, :somersault, tick, later, frame)
+  voice.a_calm_note_repeats(tuning, :pirouette, tick, later, frame)
+}

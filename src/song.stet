@@ -1,12 +1,13 @@
 // Mixes the six voices into a WAV, a tick at a time.
 part promises
 
-import ./ears { Ear, Ears }
+import ./ears { Ear, Ears, Track }
+import ./fluid { ticks_per_second }
 import ./gurgle { Gurgle }
 import ./routine { Move }
 import ./timing { Frame, Tick, last_tick, margin_ticks, tick_frames }
-import ./tuning { Tuning }
-import ./voice { Voice, voice_at }
+import ./tuning { Axis, Tuning }
+import ./voice { Voice, calm_level, calming_ticks, voice_at }
 import ./wav { Sample }
 import ./wave { Gain, Level, full }
 
@@ -88,6 +89,9 @@ fn heard_in_both(left: Level, right: Level, fade: Gain) -> (Sample, Sample) {
 // How loud one frame is, in a file that lasts so many ticks.
 fn fade_at(ticks: FileTicks, tick: Tick, frame: Frame) -> Gain {
   claim never panics
+
+  // Only the first and last 0.75 s are faded.
+  claim if 150 <= margin_ticks + tick < ticks - 150 { result == full }
 
   elapsed = (margin_ticks + tick) * tick_frames + frame
   remaining = max(ticks * tick_frames - 1 - elapsed, 0)

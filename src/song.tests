@@ -43,6 +43,16 @@ test "a motionless head gives a chord that repeats exactly, the same in both ear
   expect sound.left.any(sample => sample > 5000)
 }
 
+test "a motionless head gives the same sound whatever the gurgle, in any tuning" (
+  tuning: Tuning,
+  gurgle: Gurgle,
+) {
+  sound = record_until(2 * second, parse("rest"), tuning, gurgle)
+  expect sound.left == sound.right
+  expect sound == record_until(2 * second, parse("stop, stop"), tuning, Gurgle { percent: 0 })
+  expect sound.left.any(sample => sample > 5000)
+}
+
 // Two seconds in, the fluid is about 0.6 turns a second behind, which is a bend of 2.4%.
 test "each kind of turn splits its own note" {
   at = start + 2 * second
@@ -107,6 +117,18 @@ test "the file ends on the very chord that it began with" {
   at = (sound.left.size - second * 3 / 4 - length).floor_div(second / 10) * (second / 10)
   expect sound.left[at..at + length] == sound.left[second..second + length]
   expect sound.right[at..at + length] == sound.left[second..second + length]
+}
+
+test "any routine's last 1.375 s are what a motionless head would have heard" (
+  said: Spoken,
+  tuning: Tuning,
+) {
+  sound = record(routine_of(said), tuning, most_gurgle)
+  seconds = F64(sound.left.size) / F64(second) - 3.0
+  still = record("stop in {seconds.to_fixed(3)} seconds", tuning)
+  ending = second * 11 / 8
+  expect sound.left.last_items(ending) == still.left.last_items(ending)
+  expect sound.right.last_items(ending) == still.right.last_items(ending)
 }
 
 // A click is a sudden change of slope. A 550 Hz wave at full volume changes its by 170 a sample.

@@ -47,3 +47,14 @@ pub fn Tuning.phase(self, axis: Axis, nanoseconds: Nanoseconds) -> Phase {
   nanoseconds.mul_div(@cycles(axis) * wave.cycle, period_seconds * nanoseconds_per_second, :floor)
     else panic("no WAV is long enough to overflow a phase")
 }
+
+pub proof fn a_period_is_whole_cycles(
+  tuning: Tuning,
+  axis: Axis,
+  time: Nanoseconds,
+  later: Nanoseconds,
+) {
+  require later == time + period_seconds * nanoseconds_per_second
+
+  claim tuning.phase(axis, later) == tuning.phase(axis, time) + tuning.cycles(axis) * wave.cycle
+}

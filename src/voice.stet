@@ -3,7 +3,10 @@ import ./ears { Pull, Track }
 import ./fluid { Flow, lag_ticks, ticks_per_second, turn_per_second }
 import ./gurgle { Bubbles, Gurgle }
 import ./timing { Frame, Tick, last_tick, margin_ticks, tick_frames }
-import ./tuning { Axis, Nanoseconds, Phase, Tuning, nanoseconds_per_second }
+import ./tuning {
+  Axis, Nanoseconds, Phase, Tuning, a_period_is_whole_cycles, nanoseconds_per_second,
+  period_seconds,
+}
 import ./wave { Gain, Level, full }
 
 const tick_nanoseconds = nanoseconds_per_second / ticks_per_second
@@ -104,6 +107,13 @@ pub fn Voice.levels(self) -> [Level; tick_frames] {
   levels
 }
 
+// A calm note: at its resting pitch, unstirred, and with no bubble. A flow only shifts it in time.
+pub spec fn calm_level(tuning: Tuning, axis: Axis, flow: Flow, tick: Tick, frame: Frame) -> Level {
+  from = tuning.phase(axis, own_time(tick, flow))
+  to = tuning.phase(axis, own_time(tick + 1, flow))
+  with_bubbles(glass(from + (to - from) * frame / tick_frames, 0), 0)
+}
+
 // The voice during any tick of the file.
 pub spec fn voice_at(
   axis: Axis,
@@ -117,4 +127,60 @@ pub spec fn voice_at(
 
   if tick == -margin_ticks { return Voice(axis, tuning, gurgle).after(track, tick) }
   voice_at(axis, tuning, gurgle, track, tick - 1).after(track, tick)
+}
+
+// A note is calm again once its fluid hasn't been pulled for an eighth of a second.
+pub const calming_ticks = ticks_per_second / 8
+
+proof fn calms_down(
+  axis: Axis,
+  tuning: Tuning,
+  gurgle: Gurgle,
+  track: Track,
+  tick: Tick,
+  ticks: Size,
+) {
+  require every past in tick + 1 - ticks..=tick { track.pull(past) == 0 }
+  decreases ticks
+
+  spec voice = voice_at(axis, tuning, gurgle, track, tick)
+  claim voice.stir <= max(full - ticks * max_stir_step, 0)
+  claim voice.last_stir <= max(full - (ticks - 1) * max_stir_step, 0)
+  claim voice.bubbles.none_started_in(ticks)
+
+  if ticks > 0 and tick > -margin_ticks {
+    calms_down(axis, tuning, gurgle, track, tick - 1, ticks - 1)
+  }
+}
+
+// This holds whether the fluid is at rest or has caught up with a steady spin, whatever the gurgle.
+pub proof fn unpulled_fluid_sings_a_calm_note(
+  axis: Axis,
+  tuning: Tuning,
+  gurgle: Gurgle,
+  track: Track,
+  tick: Tick,
+  frame: Frame,
+) {
+  require every past in tick + 1 - calming_ticks..=tick { track.pull(past) == 0 }
+
+  claim voice_at(axis, tuning, gurgle, track, tick).level(frame)
+    == calm_level(tuning, axis, track.flow(tick), tick, frame)
+
+  calms_down(axis, tuning, gurgle, track, tick, calming_ticks)
+}
+
+pub proof fn a_calm_note_repeats(
+  tuning: Tuning,
+  axis: Axis,
+  tick: Tick,
+  later: Tick,
+  frame: Frame,
+) {
+  require later == tick + period_seconds * ticks_per_second
+
+  claim calm_level(tuning, axis, 0, later, frame) == calm_level(tuning, axis, 0, tick, frame)
+
+  a_period_is_whole_cycles(tuning, axis, own_time(tick, 0), own_time(later, 0))
+  a_period_is_whole_cycles(tuning, axis, own_time(tick + 1, 0), own_time(later + 1, 0))
 }
