@@ -72,6 +72,15 @@ test "any jerky motion lags and sloshes as the sum of its jolts would" (jerks: J
   }
 }
 
+// A pull of -3,125,000 would bend a note down to zero hertz. This shaking is in time with the
+// slosh, and is harder than a routine can ask for, since it doesn't ease at all.
+test "the worst shaking can't bend a note past zero hertz" {
+  half_cycle = each(32, 33, 34)
+  speeds: List<Speed> =
+    List.filled_by(1000, tick => if tick / half_cycle % 2 == 0 { max_speed } else { -max_speed })
+  expect pulls(follow(speeds)).all(pull => pull.abs() < 3_125_000)
+}
+
 // The furthest that the slosh takes the fluid from its swirl, in a stop that takes so many ticks.
 fn greatest_slosh(speed: Speed, stop_ticks: Int) -> Int {
   var fluid = Loop { head: speed, swirl: speed }, greatest = 0

@@ -50,7 +50,8 @@ pub fn Sound.swapped(self) -> Sound { Sound { left: @right, right: @left } }
 
 // The phase, in cycles, of the left ear's own note near this pitch, in a short time around `at`.
 fn Sound.phase_near(self, at: Int, hertz: F64) -> F64 {
-  reach = (12.0 * F64(second) / hertz).to_int() else panic("that's a number")
+  // With any fewer cycles, the root's first overtone would leak into the top note of `fifths`.
+  reach = (20.0 * F64(second) / hertz).to_int() else panic("that's a number")
   var real = 0.0, imaginary = 0.0
   for i in -reach..=reach {
     // Each ear hears a fifth of the other, and this takes that out again.

@@ -157,3 +157,21 @@ pub proof fn the_resting_chord_repeats_exactly(
   voice.a_calm_note_repeats(tuning, :somersault, tick, later, frame)
   voice.a_calm_note_repeats(tuning, :pirouette, tick, later, frame)
 }
+
+// Whenever a note is sharp in one ear, it's flat in the other.
+pub proof fn the_ears_bend_opposite_ways(
+  moves: [Move],
+  axis: Axis,
+  tuning: Tuning,
+  gurgle: Gurgle,
+  tick: Tick,
+) {
+  spec left = ears.tumble(moves).left.track(axis)
+  spec right = ears.tumble(moves).right.track(axis)
+  spec left_bend = voice_at(axis, tuning, gurgle, left, tick).bend()
+  spec right_bend = voice_at(axis, tuning, gurgle, right, tick).bend()
+  claim left_bend == left.pull(tick).sign() and right_bend == -left_bend
+
+  voice.only_the_pull_bends_a_note(axis, tuning, gurgle, left, tick)
+  voice.only_the_pull_bends_a_note(axis, tuning, gurgle, right, tick)
+}

@@ -2,7 +2,7 @@
 import math { tau }
 import ./listen { Sound, record, record_until, second, start }
 import ./parse { parse }
-import ./samples { Spoken, routine_of }
+import ./samples { ShortMove, Spoken, moves_of, routine_of }
 import ./tuning { Chord }
 
 const most_gurgle = Gurgle { percent: 100 }
@@ -59,6 +59,35 @@ test "each kind of turn splits its own note" {
   expect record("3 cartwheels").bends(at) == ([5, 0, 0], [-5, 0, 0])
   expect record("3 somersaults").bends(at) == ([0, 8, 0], [0, -8, 0])
   expect record("3 pirouettes right").bends(at) == ([0, 0, -13], [0, 0, 13])
+}
+
+table ratios(chord: Chord) -> [F64; 3] {
+  :major   => [1.0, 1.5, 2.5]
+  :minor   => [1.0, 1.5, 2.4]
+  :fifths  => [1.0, 1.5, 2.25]
+  :seventh => [1.0, 1.25, 1.75]
+}
+
+// Up to one turn a second, so that a bent note keeps clear of its neighbors' overtones.
+type Leisurely = Int where -10 <= it <= 10
+
+test "in any tuning, a turn bends just its own note, by 4% for each turn a second of lag" (
+  turned: Axis,
+  tenths: Leisurely,
+  tuning: Tuning,
+) {
+  moves = moves_of(List.filled(2, ShortMove { axis: turned, tenths, ticks: 300, ease_ticks: 50 }))
+  at = start + 5 * second / 2
+  sound = record_until(at + second / 2, moves, tuning, Gurgle { percent: 0 })
+
+  // The lag has been fading since the middle of the quarter second that it took to get going.
+  lag = F64(tenths) / 10.0 * (-(2.5 - 0.125) / 4.0).exp()
+  for axis in Axis.all {
+    hertz = F64(tuning.root) * ratios(tuning.chord)[Int(axis)]
+    expected = if axis == turned { 4.0 * lag } else { 0.0 }
+    expect (sound.bend_percent(at, hertz) - expected).abs() < 0.05
+    expect (sound.swapped().bend_percent(at, hertz) + expected).abs() < 0.05
+  }
 }
 
 test "a steady spin heals the chord, and a stop swings it the other way and drains off" {

@@ -44,6 +44,10 @@ pub fn Tuning.cycles(self, axis: Axis) -> Cycles {
 pub fn Tuning.phase(self, axis: Axis, nanoseconds: Nanoseconds) -> Phase {
   claim never panics
 
+  // It's exact, but for being rounded down.
+  spec period = period_seconds * nanoseconds_per_second
+  claim result * period <= nanoseconds * @cycles(axis) * wave.cycle < (result + 1) * period
+
   nanoseconds.mul_div(@cycles(axis) * wave.cycle, period_seconds * nanoseconds_per_second, :floor)
     else panic("no WAV is long enough to overflow a phase")
 }

@@ -184,3 +184,66 @@ pub proof fn a_calm_note_repeats(
   a_period_is_whole_cycles(tuning, axis, own_time(tick, 0), own_time(later, 0))
   a_period_is_whole_cycles(tuning, axis, own_time(tick + 1, 0), own_time(later + 1, 0))
 }
+
+const period_ticks = period_seconds * ticks_per_second
+
+// How far a note's wave goes in a period, at its resting pitch.
+spec fn resting_pitch(tuning: Tuning, axis: Axis) -> Int { tuning.cycles(axis) * wave.cycle }
+
+// How much further than that it would go, at the pitch of this tick.
+spec fn Voice.sharpness(self) -> Int { @advance * period_ticks - resting_pitch(@tuning, @axis) }
+
+// 1 if it's sharp, -1 if it's flat, and 0 if it's as near to its resting pitch as rounding allows.
+pub spec fn Voice.bend(self) -> Int {
+  if @sharpness().abs() < period_ticks { 0 } else { @sharpness().sign() }
+}
+
+// All the wobble comes from the fluid. A note is sharp just while its fluid is pulled one way, flat
+// just while it's pulled the other, and otherwise in tune.
+pub proof fn only_the_pull_bends_a_note(
+  axis: Axis,
+  tuning: Tuning,
+  gurgle: Gurgle,
+  track: Track,
+  tick: Tick,
+) {
+  spec voice = voice_at(axis, tuning, gurgle, track, tick)
+  claim voice.bend() == track.pull(tick).sign()
+
+  // Fluid that lags by a turn a second is pulled by 125,000 a tick, which bends its note by 4%.
+  // That's right to a part in a million.
+  claim (25 * 125_000 * voice.sharpness() - track.pull(tick) * resting_pitch(tuning, axis)).abs()
+    <= 3 * resting_pitch(tuning, axis)
+
+  spec from = own_time(tick, track.flow(tick))
+  spec to = own_time(tick + 1, track.flow(tick + 1))
+  prove voice.advance == tuning.phase(axis, to) - tuning.phase(axis, from)
+  pitch_follows_time(tuning, axis, from, to, track.pull(tick))
+}
+
+proof fn pitch_follows_time(
+  tuning: Tuning,
+  axis: Axis,
+  from: Nanoseconds,
+  to: Nanoseconds,
+  pull: Int,
+) {
+  spec gained = to - from - tick_nanoseconds
+
+  require gained.sign() == pull.sign() and (5 * gained - 8 * pull).abs() <= 10
+
+  spec resting = resting_pitch(tuning, axis)
+  spec sharpness = (tuning.phase(axis, to) - tuning.phase(axis, from)) * period_ticks - resting
+  claim if pull == 0 {
+    sharpness.abs() < period_ticks
+  } else {
+    sharpness * pull.sign() >= period_ticks
+  }
+
+  claim (25 * 125_000 * sharpness - pull * resting).abs() <= 3 * resting
+
+  prove (tick_nanoseconds * sharpness - gained * resting).abs() < tick_nanoseconds * period_ticks
+  prove if gained >= 1 { gained * resting >= resting }
+  prove if gained <= -1 { gained * resting <= -resting }
+  prove ((5 * gained - 8 * pull) * resting).abs() <= 10 * resting
+}
