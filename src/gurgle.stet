@@ -28,6 +28,8 @@ type Bubble {
 }
 
 fn Bubble.level(self, frame: Frame) -> Level {
+  claim if @age + frame == 0 { result == 0 }
+
   age = @age + frame
   if age >= @frames { return 0 }
 
@@ -59,10 +61,20 @@ pub spec fn Bubbles.none_started_in(self, ticks: Int) -> Bool {
   if @bubble is some(bubble) { bubble.age >= ticks * tick_frames } else { true }
 }
 
+// Whether these bubbles are the tick after those, with none cut short or joined partway through.
+pub spec fn Bubbles.carry_on_from(self, before: Bubbles) -> Bool {
+  if before.bubble is some(bubble) and bubble.age + tick_frames < bubble.frames {
+    @bubble == Bubble { ..bubble, age: bubble.age + tick_frames }
+  } else {
+    @level(0) == 0
+  }
+}
+
 // Moves on to the next tick, and gives a new bubble its chance.
 pub fn Bubbles.stir(edit self, pull: Int, stir: Gain, note_step: NoteStep) {
   // Only moving fluid lets a new bubble go.
   claim if pull == 0 or @percent == 0 { @bubble == (old @bubble)?.older() }
+  claim @carry_on_from(old self)
 
   @bubble = @bubble?.older()
   if pull == 0 or @bubble is not none { return }

@@ -31,6 +31,18 @@ fn explain(mistake: Mistake) -> Text {
 }
 
 fn main() -> u8 {
+  // The sound is of the routine and the options that were asked for.
+  claim before song.write(tumbled, tuning, gurgle, _) {
+    any cli.read<Options>(_, _, _, _, _) returned options {
+      tuning == Tuning { root: options.root, chord: options.chord }
+        and gurgle == Gurgle { percent: options.gurgle, seed: options.seed }
+        and any parse(text) returned moves {
+          text == options.words.join(" ")
+            and tumbled == ears.tumble(if options.mirror { routine.mirrored(moves) } else { moves })
+        }
+    }
+  }
+
   options = cli.read<Options>("dizzy") catch e { return cli.report(e) }
   moves = parse(options.words.join(" ")) catch mistake {
     return io.report(2, "dizzy: {system.unquoted_line(explain(mistake))}")

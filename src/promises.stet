@@ -175,3 +175,18 @@ pub proof fn the_ears_bend_opposite_ways(
   voice.only_the_pull_bends_a_note(axis, tuning, gurgle, left, tick)
   voice.only_the_pull_bends_a_note(axis, tuning, gurgle, right, tick)
 }
+
+pub proof fn every_file_begins_and_ends_in_silence(
+  ears: Ears,
+  tuning: Tuning,
+  gurgle: Gurgle,
+  tick: Tick,
+  frame: Frame,
+) {
+  require fits_in_a_wav(ears)
+
+  spec elapsed = (margin_ticks + tick) * tick_frames + frame
+  claim if elapsed == 0 or elapsed == total_ticks(ears) * tick_frames - 1 {
+    sound_at(ears, tuning, gurgle, tick, frame) == (0, 0)
+  }
+}

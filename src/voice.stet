@@ -247,3 +247,22 @@ proof fn pitch_follows_time(
   prove if gained <= -1 { gained * resting <= -resting }
   prove ((5 * gained - 8 * pull) * resting).abs() <= 10 * resting
 }
+
+// A click would be likeliest where two ticks meet. But each takes up the wave, the loudness and any
+// bubble just where the last one left them.
+pub proof fn ticks_join_up(
+  axis: Axis,
+  tuning: Tuning,
+  gurgle: Gurgle,
+  track: Track,
+  tick: Tick,
+  next: Tick,
+) {
+  require next == tick + 1
+
+  spec first = voice_at(axis, tuning, gurgle, track, tick)
+  spec second = voice_at(axis, tuning, gurgle, track, next)
+  claim second.phase == first.phase + first.advance
+  claim second.last_stir == first.stir and 20 * (second.stir - first.stir).abs() <= full
+  claim second.bubbles.carry_on_from(first.bubbles)
+}

@@ -41,6 +41,8 @@ pub fn scale(level: Level, gain: Gain) -> Level {
 
 // Rises from silence to full over `length` steps, with no corner at either end, and stays there.
 pub fn rise(elapsed: Size, length: Size) -> Gain {
+  claim if length > 0 and elapsed == 0 { result == 0 }
+
   if elapsed >= length { return full }
   (full - sine(cycle / 4 + elapsed * (cycle / 2) / length)) / 2
 }
