@@ -1,3 +1,5 @@
+import ./timing
+
 fn turn(axis: Axis, turns_a_second: F64, ticks: Size) -> Move {
   speed = (turns_a_second * 1e8).to_int() else panic("that's a number")
   Move { turn: Turn { axis, speed }, ticks, ease_ticks: 50 }
@@ -33,6 +35,11 @@ expect first_move("stop suddenly for 3 seconds") == still(600, 10)
 expect first_move("rest") == still(200, 50)
 expect first_move("stand still for six hours") == still(4_320_000, 50)
 
+test "a time is rounded to the nearest 0.005 s" {
+  expect first_move("rest for 1.002s") == still(200, 50)
+  expect first_move("rest for 1.003s") == still(201, 50)
+}
+
 test "a mistake names the word or the move that it's in" {
   expect parse("spin, moonwalk left") fails Mistake { problem: :unknown_word, text: "moonwalk" }
   expect parse("spin, two left, stop") fails Mistake { problem: :no_move, text: "two left" }
@@ -52,6 +59,13 @@ expect parse("9 spins in 2 seconds") fails Mistake { problem: :too_fast, .. }
 expect parse("0 spins in 0 seconds") fails Mistake { problem: :too_short, .. }
 expect parse("{"9".repeat(300)} spins") fails Mistake { problem: :too_long, .. }
 expect parse("rest for 6 hours, spin") fails Mistake { problem: :too_long, .. }
+expect parse("rest for 6 hours, rest for 0.005s") fails Mistake { problem: :too_long, .. }
+
+// fluid.tests shows that it settles within half a minute, and slow/longest.sh saves such a file.
+test "the longest routine leaves room in a WAV for its stop and its settling" {
+  ticks = parse("spin for 6 hours").sum(move => move.ticks)
+  expect ticks + 30 * ticks_per_second + 2 * timing.margin_ticks <= timing.last_tick
+}
 
 const jumble: List<Text> =
   "spin backflip stop rest left back fast slow two half 0 0.01 30 s for in a and ,".words()

@@ -13,6 +13,11 @@ test "each note says what its fluid is doing when the head stops" {
     """
 }
 
+test "a somersault's fluid swirls forward or backward" {
+  expect report_on("frontflip").contains("somersault  swirling forward")
+  expect report_on("backflip").contains("somersault  swirling backward")
+}
+
 test "a rest at the end doesn't improve the score" {
   expect report_on("backflip, rest for a minute") == report_on("backflip")
 }

@@ -132,6 +132,38 @@ test "a more sudden stop is heard to slosh more" {
   expect sudden > 2.0 * ordinary and ordinary > 1.0 and gentle < 0.1
 }
 
+test "a disturbed note is a little louder and brighter, and a fifth of it reaches the other ear" {
+  sound = record_until(
+    start + 4 * second,
+    parse("12 cartwheels in 4s"),
+    Tuning { chord: :minor },
+    Gurgle { percent: 0 },
+  )
+  at = start + 2 * second
+  sharp = 220 + bend(sound.left, at, 220)
+  calm = strength(sound.left, second, 220)
+  near = strength(sound.left, at, sharp)
+  far = strength(sound.right, at, sharp)
+  expect (far / (near + far)).is_near(0.2, 0.03)
+  expect 1.25 < (near + far) / calm < 1.45
+
+  overtone = strength(sound.left, at, 2 * sharp) / near
+  expect overtone > 1.2 * strength(sound.left, second, 440) / calm
+}
+
+test "the chord fades in and out over three quarters of a second" {
+  sound = record("stop in 1 second")
+
+  // The default chord repeats ten times a second, so it's the same at each of these frames.
+  peak = sound.left[second..second + 4800].find_max_by(sample => sample) else panic("there's sound")
+  for tenth in 0..40 {
+    at = tenth * 4800 + peak
+    from_end = F64(min(at, 4 * second - 1 - at)) / F64(second)
+    gain = (1.0 - (tau / 2.0 * (from_end / 0.75).clamp(0.0, 1.0)).cos()) / 2.0
+    expect (F64(sound.left[at]) - gain * F64(sound.left[second + peak])).abs() < 2.0
+  }
+}
+
 test "a split note throbs in each ear" {
   sound = record("3 cartwheels", Tuning { root: 55 })
   loudness = List.filled_by(10, i => strength(sound.left, start + 2 * second + i * second / 20, 56))

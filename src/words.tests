@@ -6,6 +6,21 @@ expect words_of("twenty .25") == [:number(20.0), :number(0.25), :separator]
 expect words_of("stop. rest") == [:action(:stop), :separator, :action(:rest), :separator]
 expect words_of("two and a half") == [:number(2.5), :separator]
 
+expect words_of("once twice double triple")
+  == [:number(1.0), :number(2.0), :factor(2.0), :factor(3.0), :separator]
+
+test "the numbers up to twenty have names" {
+  names = "one two three four five six seven eight nine ten eleven twelve thirteen fourteen fifteen"
+    + " sixteen seventeen eighteen nineteen twenty"
+
+  expect words_of(names) == words_of(List.filled_by(20, i => "{i + 1}").join(" "))
+}
+
+test "each of these parts two moves" {
+  between = each(",", ";", "!", "\n", ". ", " and ", " then ")
+  expect words_of("stop{between}rest") == [:action(:stop), :separator, :action(:rest), :separator]
+}
+
 test "a half after a move is the start of the next one" {
   expect words_of("stop and a half")
     == [:action(:stop), :separator, :filler, :factor(0.5), :separator]
