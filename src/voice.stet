@@ -242,7 +242,6 @@ proof fn pitch_follows_time(
 
   claim (25 * 125_000 * sharpness - pull * resting).abs() <= 3 * resting
 
-  prove (tick_nanoseconds * sharpness - gained * resting).abs() < tick_nanoseconds * period_ticks
   prove if gained >= 1 { gained * resting >= resting }
   prove if gained <= -1 { gained * resting <= -resting }
   prove ((5 * gained - 8 * pull) * resting).abs() <= 10 * resting
