@@ -32,7 +32,7 @@ Put commas, "and" or "then" between moves. Within a move, the words can come in 
 | Which way | `left` (the default) or `right`. Somersaults go `forward` (the default) or `backward` |
 | How fast | One turn a second, or `slow` for half that, or `fast` for twice. `3 spins in 2 seconds` sets any speed up to four turns a second |
 | How long | `spin for 20 seconds`, `for 1.5s`, `for a minute` |
-| Stopping | `stop` takes 0.25 s, `sudden stop` 0.05 s and `gentle stop` 2 s, or say `stop in 5 seconds` |
+| Stopping | `stop` takes 0.25 s, `sudden stop` 0.05 s and `gentle stop` 2 s, or say `stop in 5 seconds`. None is quicker than a sudden stop |
 | Keeping still | `rest` for a second, or `rest for 4 seconds` |
 
 ## Options
@@ -46,16 +46,45 @@ Put commas, "and" or "then" between moves. Within a move, the words can come in 
 | `--seed N` | Chooses the bubbles (1) |
 
 ## What's proved, and what's tested
-Proved of the fluid, for every routine:
-- A loop whose axis you never turn about never moves, and still fluid starts no bubbles.
-- The two ears' fluid always moves in exactly opposite ways, and mirroring a routine swaps them.
+The proofs hold for every routine, tuning, gurgle and seed. They start from the moves that were
+read, and end at the bytes that are handed over to be saved. Most are in src/promises.stet.
+
+**Proved of the WAV's samples:**
+- They're made from the routine and the options that you gave, and the header counts them all.
+- A motionless head gives the resting chord in both ears, with no bubble, and with no fade but in the
+  first and last 0.75 s. That chord repeats exactly every 20 s.
+- `--mirror` gives a file of the same length, with the channels swapped sample for sample.
+- The file lasts for the whole routine, and until the fluid is at rest for good. Its first 1.5 s and
+  its last 1.375 s are the resting chord, and its first and last samples are silent.
+- No sample is ever clipped.
+
+**Proved of each note, before the six are mixed:**
+- A note whose axis you never turn about is its resting note throughout, in both ears.
+- Only the pull on its fluid bends a note, and in proportion. When it's sharp in one ear, it's flat
+  in the other. This is about the pitch that's worked out for each 0.005 s. That a bent note's
+  samples have that pitch is only tested.
+- Once its fluid hasn't been pulled for an eighth of a second, a note is calm and in tune, with no
+  bubble, even if you're still spinning.
+- Each 0.005 s takes up a note's wave, its loudness and its bubble where the last left off, and a
+  bubble starts from silence. That rules out some causes of clicks, but not all.
+
+**Proved of the fluid and the head:**
+- The two ears' fluid always moves in exactly opposite ways.
 - At any steady speed, the fluid gets calmer until it has caught up with the head, and stays so.
-- It always comes to rest, and the length that's worked out for the routine includes all its motion.
+- Fluid that has caught up is first pulled the way that the head's speed changes, so a stop swings
+  it the opposite way from a start. Unless the change is tiny, slosh adds about half to that pull.
+- Every routine ends with a whole stop, and no move eases in over less than 0.05 s.
 
-It's also proved that mixing the notes, bubbles and ears never needs a sample to be clipped.
+**Only tested:**
+- That nothing clicks. The tests look for sound above the music's highest pitch, in generated
+  routines and tunings, and in the hardest stops and shaking at the lowest and highest roots. They
+  would find a jump 70 dB below full volume at the lowest root, but only 53 dB at the highest.
+- What the chord sounds like: its notes, that it's audible at all, the fades, the throb, the swell
+  of a disturbed note, and the bubbles. Silence would satisfy the proofs about samples.
+- How the fluid moves after that first pull: the four seconds of lag, that the slosh is heard three
+  times a second, that a more sudden stop has a higher peak of it, that no note bends past zero
+  hertz, and that it all settles within half a minute.
+- Reading the routine and the options, the score, the rest of the WAV's header, saving the file, and
+  that a second run gives the same file.
 
-The step from fluid to sound is only tested, on finished WAVs: that a still head's chord repeats
-exactly, that each turn bends its own note the right way, that mirroring swaps the channels sample
-for sample, that the file ends on the resting chord, that nothing clicks, and that a seed repeats.
-Reading the routine, the score and the WAV format are only tested too. That the sound fits in a WAV
-is checked on every run.
+**Checked on every run:** that the sound fits in a WAV. slow/longest.sh tries the longest routine.
