@@ -22,6 +22,11 @@ test "a rest at the end doesn't improve the score" {
   expect report_on("backflip, rest for a minute") == report_on("backflip")
 }
 
+test "a brief rest at the end doesn't spoil the score" {
+  routine = "3 spins, 1.75 spins right"
+  expect report_on("{routine}, rest for 0.15s") == report_on(routine)
+}
+
 test "the right counter-turn beats both too little and too much" {
   expect report_on("3 spins").contains("dizzy for 15.85 s")
   expect report_on("3 spins, 1 spin right").contains("dizzy for 11.88 s")
