@@ -174,6 +174,9 @@ pub fn parse(text: Str) -> List<Move> {
     result.last() is some(end) and end.turn is none and end.ticks >= end.ease_ticks
   }
 
+  // Every stop or rest leaves the head still, wherever it is in the routine.
+  claim if succeeds { routine.stops_are_whole(result) }
+
   tokens = words.tokens(text) catch e { fail Mistake { problem: :unknown_word, text: e.text } }
   var moves = List<Move>(), ticks = 0
   for said in tokens.split_where(token => token.word == :separator) {

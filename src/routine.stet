@@ -49,6 +49,24 @@ pub proof fn mirrored_speeds_are_opposite(moves: [Move], reflection: [Move], axi
   }
 }
 
+// Whether each stop or rest that follows a turn lasts until the head has eased out of it.
+pub spec fn stops_are_whole(moves: [Move]) -> Bool {
+  every i in 1..moves.size {
+    if moves[i].turn is none and moves[i - 1].turn is not none {
+      moves[i].ticks >= moves[i].ease_ticks
+    }
+  }
+}
+
+pub proof fn a_stop_leaves_the_head_still(moves: [Move], at: Size, axis: Axis) {
+  require stops_are_whole(moves), at < moves.size, moves[at].turn is none
+  decreases at
+
+  claim (speeds_of(moves[..at + 1], axis).last() else 0) == 0
+
+  if at > 0 and moves[at - 1].turn is none { a_stop_leaves_the_head_still(moves, at - 1, axis) }
+}
+
 // Returns how fast the head turns about one axis, at each tick.
 pub fn head_speeds(moves: [Move], axis: Axis) -> List<Speed> {
   claim result == speeds_of(moves, axis)
