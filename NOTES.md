@@ -26,6 +26,8 @@
 - The head takes a quarter of a second to ease into each turn, while it eases out of the one before.
   So a count of turns is nominal, and a sudden stop cuts the last one a little short.
 - No stop is quicker than a sudden one. `stop in 0.005s` takes 0.05 s, since it would click.
+- A stop or a rest always brings the head to a halt. After a turn, `rest for 0.1s` takes the 0.25 s
+  that stopping does, and `gentle stop for 1s` takes 2 s.
 - A routine that ends with the head moving gets an ordinary stop.
 - The file has 1.5 s of resting chord before the routine and after it has settled, and fades in and
   out over 0.75 s. It's 16-bit stereo at 48 kHz, and replaces any file of the same name.

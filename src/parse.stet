@@ -169,26 +169,30 @@ pub fn parse(text: Str) -> List<Move> {
     every move in result { 20 * move.ease_ticks >= ticks_per_second }
   }
 
-  // The routine ends with a whole stop, so its end is no such change either.
-  claim if succeeds {
-    result.last() is some(end) and end.turn is none and end.ticks >= end.ease_ticks
-  }
-
   // Every stop or rest leaves the head still, wherever it is in the routine.
   claim if succeeds { routine.stops_are_whole(result) }
+
+  // The routine ends with one, so its end is no sudden change of speed either.
+  claim if succeeds { result.last() is some(end) and end.turn is none }
 
   tokens = words.tokens(text) catch e { fail Mistake { problem: :unknown_word, text: e.text } }
   var moves = List<Move>(), ticks = 0
   for said in tokens.split_where(token => token.word == :separator) {
     if said.is_empty() { continue }
     move_text = said.map(token => token.text).join(" ")
-    move = read_move(said) catch problem { fail Mistake { problem, text: move_text } }
+    var move = read_move(said) catch problem { fail Mistake { problem, text: move_text } }
+
+    // However brief a rest is, a head that's turning needs time to stop.
+    if move.turn is none and moves.last()?.turn is not none {
+      move.ticks = max(move.ticks, move.ease_ticks)
+    }
+
     ticks += move.ticks
     if ticks > max_ticks { fail Mistake { problem: :too_long, text: move_text } }
     moves.push(move)
   }
 
   last = moves.last() else fail Mistake { problem: :empty, text }
-  if last.turn is not none or last.ticks < last.ease_ticks { moves.push(stop(:normal)) }
+  if last.turn is not none { moves.push(stop(:normal)) }
   moves
 }

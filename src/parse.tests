@@ -16,7 +16,14 @@ test "the spec's routine" {
 
 test "a routine that doesn't come to a stop is given one" {
   expect parse("Cartwheel.") == [turn(:cartwheel, 1.0, 200), still(50, 50)]
-  expect parse("spin then rest 0.1s") == [turn(:pirouette, 1.0, 200), still(20, 50), still(50, 50)]
+}
+
+test "a brief rest is lengthened only if the head needs the time to stop" {
+  spin = turn(:pirouette, 1.0, 200)
+  expect parse("spin then rest 0.1s") == [spin, still(50, 50)]
+  expect parse("spin, gentle stop for 1s, spin") == [spin, still(400, 400), spin, still(50, 50)]
+  expect parse("spin, sudden stop for 0.1s") == [spin, still(20, 10)]
+  expect parse("spin, stop, rest 0.1s") == [spin, still(50, 50), still(20, 50)]
 }
 
 expect first_move("three slow cartwheels to the right") == turn(:cartwheel, -0.5, 1200)
