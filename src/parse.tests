@@ -68,6 +68,10 @@ expect parse("{"9".repeat(300)} spins") fails Mistake { problem: :too_long, .. }
 expect parse("rest for 6 hours, spin") fails Mistake { problem: :too_long, .. }
 expect parse("rest for 6 hours, rest for 0.005s") fails Mistake { problem: :too_long, .. }
 
+test "three times a second isn't three seconds" {
+  expect parse("spin three times a second") fails Mistake { .. }
+}
+
 // fluid.tests shows that it settles within half a minute, and slow/longest.sh saves such a file.
 test "the longest routine leaves room in a WAV for its stop and its settling" {
   ticks = parse("spin for 6 hours").sum(move => move.ticks)
