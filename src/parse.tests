@@ -72,6 +72,13 @@ test "three times a second isn't three seconds" {
   expect parse("spin three times a second") fails Mistake { .. }
 }
 
+test "a count never becomes part of the time that follows it" {
+  count = each("twice", "3", "three times", "1.5 times", "two and a half times", "double times")
+  time = each("a second", "a minute", "an hour")
+  text = each("spin {count} {time}", "{count} {time} spin", "keep spinning right {count} {time}")
+  expect parse(text) fails Mistake { .. }
+}
+
 // fluid.tests shows that it settles within half a minute, and slow/longest.sh saves such a file.
 test "the longest routine leaves room in a WAV for its stop and its settling" {
   ticks = parse("spin for 6 hours").sum(move => move.ticks)
