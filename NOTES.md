@@ -33,6 +33,7 @@
   out over 0.75 s. It's 16-bit stereo at 48 kHz, and replaces any file of the same name.
 - The score counts from when the head last moves, so a final rest doesn't change it. It goes to
   standard error.
+- A rate, such as `three times a second`, is refused, with advice to fit a count `in` a time.
 - Times are rounded to 0.005 s, which is also the shortest move. A routine lasts at most six hours,
   since a WAV can't hold much more.
 - A routine or an option that isn't understood exits with 2 and saves nothing. A failed save exits

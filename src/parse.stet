@@ -17,6 +17,7 @@ pub table Problem | advice: Str {
   only_sideways   | "cartwheels and pirouettes go left or right"
   not_a_turn      | "a stop or a rest has no count or direction"
   count_and_for   | "give a count or \"for\" a time, or fit the count \"in\" a time"
+  rate            | "to set a speed, fit a count \"in\" a time, such as \"6 spins in 2 seconds\""
   pace_and_in     | "\"in\" a time sets the pace already"
   too_fast        | "nobody here turns more than four times a second"
   too_short       | "a move lasts at least 0.005 seconds"
@@ -72,9 +73,19 @@ fn read_amount(edit rest: Deque<words.Word>) -> F64? {
   amount
 }
 
+// Whether these words end in something like "twice a second", which without its filler words would
+// read as "two seconds".
+fn ends_in_a_rate(tokens: [Token]) -> Bool {
+  tokens.last_items(3) is [count, article, unit]
+    and (count.word is :number(_) or count.text == "times")
+    and article.text is "a" | "an"
+    and unit.word is :unit(_)
+}
+
 fn read_phrase(tokens: [Token]) -> Phrase {
   var phrase = Phrase {}, rest = Deque<words.Word>()
-  for token in tokens {
+  for at, token in tokens {
+    if ends_in_a_rate(tokens[..at + 1]) { fail Problem.rate }
     if token.word is not :filler { rest.push_back(token.word) }
   }
 

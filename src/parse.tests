@@ -69,14 +69,20 @@ expect parse("rest for 6 hours, spin") fails Mistake { problem: :too_long, .. }
 expect parse("rest for 6 hours, rest for 0.005s") fails Mistake { problem: :too_long, .. }
 
 test "three times a second isn't three seconds" {
-  expect parse("spin three times a second") fails Mistake { .. }
+  expect parse("spin three times a second") fails Mistake { problem: :rate, .. }
+  expect first_move("spin three times in a second") == turn(:pirouette, 3.0, 200)
 }
 
 test "a count never becomes part of the time that follows it" {
   count = each("twice", "3", "three times", "1.5 times", "two and a half times", "double times")
   time = each("a second", "a minute", "an hour")
   text = each("spin {count} {time}", "{count} {time} spin", "keep spinning right {count} {time}")
-  expect parse(text) fails Mistake { .. }
+  expect parse(text) fails Mistake { problem: :rate, .. }
+}
+
+test "part of a second is still a time" {
+  time = each("half a second", "a half second", "0.5 of a second", "two quarters of a second")
+  expect first_move("spin {time}") == turn(:pirouette, 1.0, 100)
 }
 
 // fluid.tests shows that it settles within half a minute, and slow/longest.sh saves such a file.
