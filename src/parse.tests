@@ -85,6 +85,18 @@ test "part of a second is still a time" {
   expect first_move("spin {time}") == turn(:pirouette, 1.0, 100)
 }
 
+test "a quarter of a cartwheel doesn't become a pirouette" {
+  expect parse("cartwheel two and a quarter turns") fails Mistake { .. }
+}
+
+test "a decimal comma doesn't begin another move" {
+  expect parse("spin right 1,5 turns") fails Mistake { .. }
+}
+
+test "a half move can follow one that's done twice" {
+  expect parse("spin twice and a half cartwheel") == parse("2 spins, 0.5 cartwheels")
+}
+
 // fluid.tests shows that it settles within half a minute, and slow/longest.sh saves such a file.
 test "the longest routine leaves room in a WAV for its stop and its settling" {
   ticks = parse("spin for 6 hours").sum(move => move.ticks)
