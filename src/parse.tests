@@ -97,6 +97,36 @@ test "a half move can follow one that's done twice" {
   expect parse("spin twice and a half cartwheel") == parse("2 spins, 0.5 cartwheels")
 }
 
+fn moves_if_understood(text: Str) -> List<Move>? {
+  parse(text) catch _ { return none }
+}
+
+fn each_fraction() -> (Str, F64) {
+  each(
+    ("a half", 0.5),
+    ("one half", 0.5),
+    ("half a", 0.5),
+    ("a quarter", 0.25),
+    ("three quarter", 0.75),
+    ("3 quarters of a", 0.75),
+  )
+}
+
+test "a number and a fraction mean what their decimal does, wherever they are" {
+  (fraction, value) = each_fraction()
+  place = each("# flips", "spin right # times, flip", "cartwheel # turns", "spin for # seconds")
+  expect moves_if_understood(place.replace("#", "{each("two", "2")} and {fraction}"))
+    == moves_if_understood(place.replace("#", "{2.0 + value}"))
+}
+
+test "a fraction after twice adds to it, unless it has a move of its own" {
+  (fraction, value) = each_fraction()
+  expect parse("spin twice and {fraction}, flip") == parse("{2.0 + value} spins, flip")
+
+  move = each("cartwheel", "slow turn right", "second rest")
+  expect parse("spin twice and {fraction} {move}") == parse("2 spins, {value} {move}")
+}
+
 // fluid.tests shows that it settles within half a minute, and slow/longest.sh saves such a file.
 test "the longest routine leaves room in a WAV for its stop and its settling" {
   ticks = parse("spin for 6 hours").sum(move => move.ticks)
