@@ -33,6 +33,9 @@
   out over 0.75 s. It's 16-bit stereo at 48 kHz, and replaces any file of the same name.
 - The score counts from when the head last moves, so a final rest doesn't change it. It goes to
   standard error.
+- `and` between a number and a fraction adds them, so `spin 2 and half a flip` needs a comma instead.
+  After `once` or `twice`, it does so only if the fraction has no move of its own.
+- A comma between digits, as in `1,5` or `1,000`, is refused.
 - A rate, such as `three times a second`, is refused, with advice to fit a count `in` a time.
 - Times are rounded to 0.005 s, which is also the shortest move. A routine lasts at most six hours,
   since a WAV can't hold much more.

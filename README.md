@@ -28,7 +28,7 @@ Put commas, "and" or "then" between moves. Within a move, the words can come in 
 | To say | Write |
 |-|-|
 | The move | `cartwheel`; `somersault`, `flip`, `backflip` or `frontflip`; `pirouette`, `spin`, `twirl` or `turn` |
-| How many | `two`, `1.75`, `half a`, `three quarters of a`, `two and a half`, `double`, `twice` |
+| How many | `two`, `1.75`, `half a`, `three quarters of a`, `two and a quarter`, `double`, `twice` |
 | Which way | `left` (the default) or `right`. Somersaults go `forward` (the default) or `backward` |
 | How fast | One turn a second, or `slow` for half that, or `fast` for twice. `3 spins in 2 seconds` sets any speed up to four turns a second |
 | How long | `spin for 20 seconds`, `for 1.5s`, `for a minute` |

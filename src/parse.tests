@@ -115,8 +115,12 @@ fn each_fraction() -> (Str, F64) {
 test "a number and a fraction mean what their decimal does, wherever they are" {
   (fraction, value) = each_fraction()
   place = each("# flips", "spin right # times, flip", "cartwheel # turns", "spin for # seconds")
-  expect moves_if_understood(place.replace("#", "{each("two", "2")} and {fraction}"))
-    == moves_if_understood(place.replace("#", "{2.0 + value}"))
+  text = place.replace("#", "{each("two", "2")} and {fraction}")
+  if text.ends_with("and half a seconds") {
+    expect parse(text) fails Mistake { problem: :rate, .. }  // Just as "2.5 a second" does.
+  } else {
+    expect moves_if_understood(text) == moves_if_understood(place.replace("#", "{2.0 + value}"))
+  }
 }
 
 test "a fraction after twice adds to it, unless it has a move of its own" {

@@ -65,8 +65,21 @@ pub data UnknownWord { text: Text }
 
 const punctuation = ascii_set(",;!\n")
 
+// The comma in "1,5" could be a decimal point, or could part two moves.
+fn has_comma_between_digits(word: Str) -> Bool {
+  for at in 1..word.size - 1 {
+    if word[at] == ',' and word[at - 1].is_digit() and word[at + 1].is_digit() { return true }
+  }
+
+  false
+}
+
 // Splits a routine into words. Punctuation becomes a separator.
 pub fn tokens(routine: Str) -> List<Token> {
+  if routine.words().first_where(has_comma_between_digits) is some(text) {
+    fail UnknownWord { text }
+  }
+
   var found = List<Token>()
   for clause in routine.lower_ascii().split_in(punctuation) {
     for written in clause.words() {
@@ -78,20 +91,11 @@ pub fn tokens(routine: Str) -> List<Token> {
     found.push(Token { text: ",", word: :separator })
   }
 
-  found
+  join_fractions(found)
 }
 
 fn add_word(edit found: List<Token>, text: Str) {
-  if text == "half"
-      and found.last_items(3) is [first, second, third]
-      and first.word is :number(whole)
-      and second.text == "and"
-      and third.text == "a" {
-    // The "and" in "two and a half" doesn't begin another move.
-    joined = Token { text: "{first.text} and a half", word: :number(whole + 0.5) }
-    found.truncate(found.size - 3)
-    found.push(joined)
-  } else if vocabulary(text) is some(word) {
+  if vocabulary(text) is some(word) {
     found.push(Token { text, word })
   } else if number(text) is some(value) {
     found.push(Token { text, word: :number(value) })
@@ -103,4 +107,45 @@ fn add_word(edit found: List<Token>, text: Str) {
   } else {
     fail UnknownWord { text }
   }
+}
+
+// Makes one token of each number such as "two and a half", whose "and" doesn't begin another move.
+fn join_fractions(found: [Token]) -> List<Token> {
+  var joined = List<Token>(), at = 0
+  while at < found.size {
+    if mixed_number(found[at..]) is some((value, length)) {
+      text = found[at..].first_items(length).map(token => token.text).join(" ")
+      joined.push(Token { text, word: :number(value) })
+      at += length
+    } else {
+      joined.push(found[at])
+      at += 1
+    }
+  }
+
+  joined
+}
+
+// If `rest` starts with such a number, returns its value and how many tokens it has.
+fn mixed_number(rest: [Token]) -> (F64, Size)? {
+  [first, second, ..] = rest else return none
+  :number(whole) = first.word else return none
+  if second.text != "and" { return none }
+
+  // "Spin twice and a half" is one move, but "spin twice and a half cartwheel" is two.
+  if first.text is "once" | "twice" and names_a_move(rest[2..]) { return none }
+
+  (fraction, length) = match rest[2..].first_items(2).map(token => token.word) {
+    [:factor(part), ..] => (part, 3)
+    [:filler, :factor(part)] => (part, 4)
+    [:number(parts), :factor(part)] => (parts * part, 4)
+    else => return none
+  }
+
+  if fraction < 1.0 { (whole + fraction, length) } else { none }
+}
+
+// Whether a move is named before the next separator.
+fn names_a_move(rest: [Token]) -> Bool {
+  rest.first_where(token => token.word is :action(_) | :separator)?.word is some(:action(_))
 }

@@ -26,7 +26,16 @@ test "a half after a move is the start of the next one" {
     == [:action(:stop), :separator, :filler, :factor(0.5), :separator]
 }
 
+test "only \"and\" joins a number to what follows, and only to less than one" {
+  between = each("then a half", ", a half", "and a double", "and two half", "and 3")
+  expect words_of("two {between}").first_items(2) == [:number(2.0), :separator]
+}
+
+test "a comma with a digit on only one side parts two moves" {
+  expect words_of("stop,2,stop") == words_of("stop, 2, stop")
+}
+
 test "anything else is an unknown word" {
-  text = each("moonwalk", "-1", "1e3", "1.2.3", "nan", "twos", "é")
+  text = each("moonwalk", "-1", "1e3", "1.2.3", "1,5", "10,000", "nan", "twos", "é")
   expect tokens("a {text}") fails UnknownWord { text }
 }
