@@ -56,7 +56,8 @@ read, and end at the bytes that are handed over to be saved. Most are in src/pro
 - `--mirror` gives a file of the same length, with the channels swapped sample for sample.
 - The file lasts for the whole routine, and until the fluid is at rest for good. Its first 1.5 s and
   its last 1.375 s are the resting chord, and its first and last samples are silent.
-- No sample is ever clipped.
+- Every sample fits in 16 bits with room to spare, and mixing the notes, the bubbles and the ears
+  flattens no peak to make it fit.
 
 **Proved of each note, before the six are mixed:**
 - A note whose axis you never turn about is its resting note throughout, in both ears.

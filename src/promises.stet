@@ -190,3 +190,10 @@ pub proof fn every_file_begins_and_ends_in_silence(
     sound_at(ears, tuning, gurgle, tick, frame) == (0, 0)
   }
 }
+
+// Clipping would flatten a loud sound and leave a soft one alone. But from the notes to the sample,
+// twice the sound comes out twice as large, give or take rounding.
+pub proof fn the_mix_flattens_nothing(a: SoftLevel, b: SoftLevel, c: SoftLevel, fade: Gain) {
+  claim (chord(2 * a, 2 * b, 2 * c) - 2 * chord(a, b, c)).abs() <= 1
+  claim (heard(2 * a, 2 * b, fade) - 2 * heard(a, b, fade)).abs() <= 2
+}

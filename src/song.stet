@@ -9,7 +9,7 @@ import ./timing { Frame, Tick, last_tick, margin_ticks, tick_frames }
 import ./tuning { Axis, Tuning }
 import ./voice { Voice, calm_level, calming_ticks, voice_at }
 import ./wav { Sample }
-import ./wave { Gain, Level, full }
+import ./wave { Gain, Level, SoftLevel, full }
 
 // The chord fades in and out over the outer half of each margin.
 const fade_frames = margin_ticks * tick_frames / 2
@@ -76,7 +76,7 @@ fn chord(low: Level, middle: Level, high: Level) -> Level {
 // Each ear hears a little of the other, as if through the skull. Without that, a split note would
 // hardly throb on headphones, where the two halves never meet.
 fn heard(near: Level, far: Level, fade: Gain) -> Sample {
-  // Whatever the voices sing, the mix fits in a Sample with nothing cut off.
+  // Whatever the voices sing, the mix fits in a Sample.
   claim never panics
 
   wave.scale((4 * near + far) / 5, fade) * wav.max_sample / full

@@ -7,7 +7,7 @@ import ./tuning {
   Axis, Nanoseconds, Phase, Tuning, a_period_is_whole_cycles, nanoseconds_per_second,
   period_seconds,
 }
-import ./wave { Gain, Level, full }
+import ./wave { Gain, Level, SoftLevel, full }
 
 const tick_nanoseconds = nanoseconds_per_second / ticks_per_second
 
@@ -56,6 +56,10 @@ fn with_bubbles(note: Level, bubbles: Level) -> Level {
   claim never panics
 
   (3 * note + bubbles) / 4
+}
+
+pub proof fn a_bubble_flattens_nothing(note: SoftLevel, bubbles: SoftLevel) {
+  claim (with_bubbles(2 * note, 2 * bubbles) - 2 * with_bubbles(note, bubbles)).abs() <= 1
 }
 
 // How far a note's wave may go in a tick.

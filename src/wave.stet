@@ -7,6 +7,9 @@ pub const full = 1 << 20
 pub type Level = Int where -full <= it <= full
 pub type Gain = Int where 0 <= it <= full
 
+// A level that has room to be doubled.
+pub type SoftLevel = Int where -full / 2 <= it <= full / 2
+
 // One whole cycle of a wave's phase.
 pub const cycle = 1 << 32
 
