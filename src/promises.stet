@@ -88,7 +88,7 @@ pub proof fn a_motionless_head_hears_only_the_resting_chord(
   frame: Frame,
 ) {
   require fits_in_a_wav(ears.tumble(moves))
-  require every move in moves { move.turn is none }
+  require every move in moves { (move.turn?.speed else 0) == 0 }
 
   spec tumbled = ears.tumble(moves)
   claim is_resting(tumbled, tuning, gurgle, tick, frame)
