@@ -325,3 +325,14 @@ test "the wildest shaking, in the most extreme tunings, starts and ends in silen
     expect samples.all(sample => sample.abs() < 30_000)
   }
 }
+
+// Without bubbles, the search can start much nearer to the notes.
+test "the highest notes don't click, by a closer search" {
+  tuning = Tuning { root: 880, chord: each(Chord.all) }
+  moves = parse("fast cartwheel, fast backflip, fast spin, fast spin right, sudden stop")
+  var sound = record_until(start + 3 * second, moves, tuning, Gurgle { percent: 0 })
+  expect sound.peak_above(12_000.0) < faintest_click
+
+  for edit sample in sound.right[second..] { sample += 25 }
+  expect sound.peak_above(12_000.0) > faintest_click
+}
