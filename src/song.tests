@@ -98,6 +98,21 @@ test "a steady spin heals the chord, and a stop swings it the other way and drai
   expect sound.bends(start + 30 * second) == ([0, 0, -3], [0, 0, 3])
 }
 
+// The ears' waves needn't be in step, so the healed note may be softer than the resting one.
+test "a healed chord is perfectly steady, whichever note was disturbed" {
+  moves = parse("{each(Axis.all).name} for 25 seconds")
+  at = start + 22 * second
+  sound = record_until(at + second, moves, Tuning {}, most_gurgle)
+  expect sound.bends(at) == ([0, 0, 0], [0, 0, 0])
+  for samples in [sound.left, sound.right] {
+    // The default chord repeats ten times a second.
+    expect samples[at..].first_items(second / 2) == samples[at + 4800..].first_items(second / 2)
+    for note in [220, 330, 550] {
+      expect 0.59 < strength(samples, at, note) / strength(samples, second, note) < 1.01
+    }
+  }
+}
+
 // The pirouette's bend in each fiftieth of a second, for this long after the head begins to stop.
 // It has spun for long enough that the first slosh is gone.
 fn bends_after(stop: Str, fiftieths: Int) -> List<F64> {
