@@ -1,3 +1,4 @@
+import random
 import ./timing
 
 fn turn(axis: Axis, turns_a_second: F64, ticks: Size) -> Move {
@@ -41,6 +42,18 @@ expect first_move("stop in 0.005s") == first_move("sudden stop")
 expect first_move("stop suddenly for 3 seconds") == still(600, 10)
 expect first_move("rest") == still(200, 50)
 expect first_move("stand still for six hours") == still(4_320_000, 50)
+
+test "a move's words can come in any order" (seed: Int) {
+  (parts, expected) = each(
+    ("three,slow,cartwheels,to the right", turn(:cartwheel, -0.5, 1200)),
+    ("two and a half,flips,backward,in 2 seconds", turn(:somersault, -1.25, 400)),
+    ("twirl,left,fast,for half a minute", turn(:pirouette, 2.0, 6000)),
+  )
+
+  var shuffled = parts.split(',').list(), rng = random.new(seed)
+  rng.shuffle(edit shuffled)
+  expect first_move(shuffled.join(" ")) == expected
+}
 
 test "a time is rounded to the nearest 0.005 s" {
   expect first_move("rest for 1.002s") == still(200, 50)
@@ -138,7 +151,7 @@ test "the longest routine leaves room in a WAV for its stop and its settling" {
 }
 
 const jumble: List<Text> =
-  "spin backflip stop rest left back fast slow two half 0 0.01 30 s for in a and ,".words()
+  "spin backflip stop rest left back fast slow two twice half 0 0.01 30 s for in a and ,".words()
     .map(word => Text(word))
 
 test "any jumble of words is refused, or leaves the head still" (picks: List<u8>) {

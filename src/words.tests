@@ -39,3 +39,28 @@ test "anything else is an unknown word" {
   text = each("moonwalk", "-1", "1e3", "1.2.3", "1,5", "10,000", "nan", "twos", "é")
   expect tokens("a {text}") fails UnknownWord { text }
 }
+
+test "synonyms mean the same" {
+  synonyms = each(
+    "cartwheel cartwheels",
+    "somersault somersaults flip flips",
+    "pirouette pirouettes spin spins spinning twirl twirls turn turns",
+    "backflip backflips",
+    "frontflip frontflips",
+    "stop freeze",
+    "rest pause wait still",
+    "forward forwards front",
+    "backward backwards back",
+    "slow slowly gentle gently",
+    "fast quick quickly sudden suddenly",
+    "quarter quarters",
+    "s second seconds",
+    "minute minutes",
+    "hour hours",
+    "a an the to of do times keep stand steady steadily",
+  )
+    .words()
+    .map(word => words_of(word))
+
+  for meaning in synonyms { expect meaning == synonyms[0] }
+}
