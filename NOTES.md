@@ -7,6 +7,19 @@
   right trade places, and so do forward and backward.
 - **Whose are "the tuning and the amount of seeded gurgle"?** They may be the builder's or the
   listener's. Both are options, with defaults.
+- **Should a healed chord be just like the resting one?** In a steady spin it's in tune and steady,
+  but the two ears' waves stay out of step until the fluid rests, so the note can be up to 40%
+  softer. In `cartwheel for 30s` it's 35% softer. Bringing them into step sooner would take a bend
+  that doesn't come from the fluid's pull, and not mixing the ears would lose the throb.
+- **Should a very slow ending count against the score?** The score counts from when the head last
+  moves, so `3 spins, 0.001 cartwheels in 20s` wins the sport with no counter-turn. It could count
+  from the end of the first move, or from the start.
+- **Is "a second" always a time?** Here it is, so `a second fast cartwheel` is a second of fast
+  cartwheels, which is two of them, and `a spin a minute` spins for a minute. Asking for `for` would
+  refuse both, but also `spin a minute` and `a second cartwheel`, which now do as they say.
+- **How faint does a tick have to be?** A note's pitch changes every 0.005 s. In a sudden stop from
+  the top speed, those steps leave ticks about 69 dB below full volume, which is taken to be
+  inaudible under the chord. Nobody has listened yet. The alternative is to glide between pitches.
 
 ## Rules that must always hold
 1. If I keep my head still, the chord is perfectly steady, however much gurgle I ask for.

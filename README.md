@@ -47,7 +47,8 @@ Put commas, "and" or "then" between moves. Within a move, the words can come in 
 
 ## What's proved, and what's tested
 The proofs hold for every routine, tuning, gurgle and seed. They start from the moves that were
-read, and end at the bytes that are handed over to be saved. Most are in src/promises.stet.
+read, and end at the WAV's bytes. That those are passed on and saved is only tested. Most of the
+proofs are in src/promises.stet.
 
 **Proved of the WAV's samples:**
 - They're made from the routine and the options that you gave, and the header counts them all.
@@ -74,14 +75,17 @@ read, and end at the bytes that are handed over to be saved. Most are in src/pro
 - At any steady speed, the fluid gets calmer until it has caught up with the head, and stays so.
 - Fluid that has caught up is first pulled the way that the head's speed changes, so a stop swings
   it the opposite way from a start. Unless the change is tiny, slosh adds about half to that pull.
-- Every routine ends with a whole stop, and no move eases in over less than 0.05 s.
+- Every stop or rest leaves the head still, and every routine ends with one. No move eases in over
+  less than 0.05 s.
 
 **Only tested:**
 - That nothing clicks. The tests look for sound above the music's highest pitch, in generated
   routines and tunings, and in the hardest stops and shaking at the lowest and highest roots. They
-  would find a jump 70 dB below full volume at the lowest root, but only 53 dB at the highest.
-- What the chord sounds like: its notes, that it's audible at all, the fades, the throb, the swell
-  of a disturbed note, and the bubbles. Silence would satisfy the proofs about samples.
+  would find a jump 70 dB below full volume at the lowest root, but only 53 dB at the highest, or
+  62 dB there without bubbles. A bubble's shape is checked by itself, at any pitch.
+- What the chord sounds like: its notes, that their own waves aren't clipped, that it's audible at
+  all, the fades, the throb, the swell of a disturbed note, and the bubbles. Silence would satisfy
+  the proofs about samples.
 - How the fluid moves after that first pull: the four seconds of lag, that the slosh is heard three
   times a second, that a more sudden stop has a higher peak of it, that no note bends past zero
   hertz, and that it all settles within half a minute.
