@@ -246,6 +246,7 @@ proof fn pitch_follows_time(
 
   claim (25 * 125_000 * sharpness - pull * resting).abs() <= 3 * resting
 
+  // Even one nanosecond gained or lost bends the note by more than rounding could.
   prove if gained >= 1 { gained * resting >= resting }
   prove if gained <= -1 { gained * resting <= -resting }
   prove ((5 * gained - 8 * pull) * resting).abs() <= 10 * resting
