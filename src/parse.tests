@@ -98,6 +98,16 @@ test "part of a second is still a time" {
   expect first_move("spin {time}") == turn(:pirouette, 1.0, 100)
 }
 
+test "a second cartwheel is one more cartwheel" {
+  (text, meaning) = each(
+    ("a cartwheel, then a second fast cartwheel", "cartwheel, fast cartwheel"),
+    ("a second slow cartwheel", "slow cartwheel"),
+    ("a double flip and a second double flip", "2 flips, 2 flips"),
+  )
+
+  expect parse(text) == parse(meaning)
+}
+
 test "a quarter of a cartwheel doesn't become a pirouette" {
   expect parse("cartwheel two and a quarter turns") fails Mistake { .. }
 }
