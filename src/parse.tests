@@ -154,6 +154,83 @@ test "a fraction after twice adds to it, unless it has a move of its own" {
   expect parse("spin twice and {fraction} {move}") == parse("2 spins, {value} {move}")
 }
 
+type Reading = understood(List<Move>) | refused(Problem)
+
+fn reading(text: Str) -> Reading {
+  :understood(parse(text) catch mistake { return :refused(mistake.problem) })
+}
+
+// A word of each kind, or none at all.
+const one_of_each: List<Text> = [
+  "", "spin", "rest", "right", "fast", "2", "half", "second", "minute", "for", "in", "a", "of",
+]
+
+test "a move can begin with \"a second\" just as with \"a\", unless \"of\" comes next" {
+  earlier = each("", "a flip and", "rest a second,")
+  first = each(one_of_each)
+  for middle in one_of_each {
+    for last in one_of_each {
+      move = "{first} {middle} {last}".trim()
+      if move.starts_with("of") { continue }
+      expect moves_if_understood("{earlier} a second {move}")
+        == moves_if_understood("{earlier} a {move}")
+    }
+  }
+}
+
+// "Seconds" is always a time, so it shows how a "second" that's a time has to be read.
+test "\"second\" is left out if all around it allows \"another\", and is otherwise a time" {
+  (before, before_allows) = each(
+    ("", true),
+    ("fast", true),
+    ("2 right", true),
+    ("for 3 seconds", true),
+    ("flip twice then", true),
+    ("wait", false),
+    ("2", false),
+    ("twice", false),
+    ("two and a half", false),
+    ("three quarters", false),
+    ("half", false),
+    ("double", false),
+    ("triple", false),
+    ("for", false),
+    ("in", false),
+  )
+
+  (after, after_allows) = each(
+    ("spin", true),
+    ("stop", true),
+    ("slow spin", true),
+    ("half of a spin", true),
+    ("two and a half spins", true),
+    ("spin in a second", true),
+    ("of slow spins", false),
+    ("then spin", false),
+    ("", false),
+  )
+
+  meaning = if before_allows and after_allows { "" } else { "seconds" }
+  for small in ["", "a", "the", "of a", "times a"] {
+    expect reading("{before} {small} second {after}")
+      == reading("{before} {small} {meaning} {after}")
+  }
+}
+
+expect first_move("wait a second") == still(200, 50)
+expect first_move("for a second spin fast") == turn(:pirouette, 2.0, 200)
+expect first_move("a 2 second spin") == turn(:pirouette, 1.0, 400)
+expect first_move("a half second spin") == turn(:pirouette, 1.0, 100)
+expect first_move("a second of fast cartwheels") == turn(:cartwheel, 2.0, 200)
+expect parse("twice a second spin") fails Mistake { problem: :rate, .. }
+expect parse("a second flip left") fails Mistake { text: "a second flip left", .. }
+
+test "the other units are times, before a move's name or after it" {
+  (unit, ticks) = each(("seconds", 200), ("minute", 12_000), ("hour", 720_000))
+  text = each("a {unit} fast spin", "a fast spin a {unit}")
+  expect first_move(text) == turn(:pirouette, 2.0, ticks)
+}
+
 // fluid.tests shows that it settles within half a minute, and slow/longest.sh saves such a file.
 test "the longest routine leaves room in a WAV for its stop and its settling" {
   ticks = parse("spin for 6 hours").sum(move => move.ticks)
