@@ -14,9 +14,6 @@
 - **Should a very slow ending count against the score?** The score counts from when the head last
   moves, so `3 spins, 0.001 cartwheels in 20s` wins the sport with no counter-turn. It could count
   from the end of the first move, or from the start.
-- **Is "a second" always a time?** Here it is, so `a second fast cartwheel` is a second of fast
-  cartwheels, which is two of them, and `a spin a minute` spins for a minute. Asking for `for` would
-  refuse both, but also `spin a minute` and `a second cartwheel`, which now do as they say.
 - **How faint does a tick have to be?** A note's pitch changes every 0.005 s. In a sudden stop from
   the top speed, those steps leave ticks about 69 dB below full volume, which is taken to be
   inaudible under the chord. Nobody has listened yet. The alternative is to glide between pitches.
@@ -29,6 +26,8 @@
 5. The file doesn't end until the chord has settled.
 6. Nothing clicks or clips in my headphones.
 7. The same routine, options and seed give me the same file.
+8. Beginning a move with `a second` gives me the same sound and score as beginning it with `a`,
+   unless `of` comes next.
 
 ## Other rules
 - A turn to the left or forward bends its note up in the left ear. The bend is 4% for each turn a
@@ -47,7 +46,8 @@
 - The score counts from when the head last moves, so a final rest doesn't change it. It goes to
   standard error.
 - `and` between a number and a fraction adds them, so `spin 2 and half a flip` needs a comma instead.
-  After `once` or `twice`, it does so only if the fraction has no move of its own.
+  After `once` or `twice`, it does so only if the fraction has no move of its own. It never does
+  across a `second`, so `spin 2 and a second half flip` is two moves.
 - A comma between digits, as in `1,5` or `1,000`, is refused.
 - A rate, such as `three times a second`, is refused, with advice to fit a count `in` a time.
 - Times are rounded to 0.005 s, which is also the shortest move. A routine lasts at most six hours,

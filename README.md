@@ -35,6 +35,17 @@ Put commas, "and" or "then" between moves. Within a move, the words can come in 
 | Stopping | `stop` takes 0.25 s, `sudden stop` 0.05 s and `gentle stop` 2 s, or say `stop in 5 seconds`. None is quicker than a sudden stop |
 | Keeping still | `rest` for a second, or `rest for 4 seconds` |
 
+In `a cartwheel, then a second fast cartwheel`, `second` means "another", and the move is read as if
+that word weren't there. It means that when all three of these are so:
+- It comes before the move's name.
+- It isn't followed by `of`.
+- It has no number, fraction, `double`, `triple`, `for` or `in` just before it, not counting small
+  words such as `a`.
+
+Anywhere else it's a time, as in `wait a second`, `a half second spin` and `a second of fast
+cartwheels`, and a rate such as `spin three times a second` is refused. The rule is only for that one
+word: `seconds`, `minute` and `hour` are always times, so `a spin a minute` spins for a minute.
+
 ## Options
 | Option | Meaning |
 |-|-|

@@ -82,6 +82,26 @@ fn ends_in_a_rate(tokens: [Token]) -> Bool {
     and unit.word is :unit(_)
 }
 
+// Whether a "second" between these words, and before the move's name, is a time.
+fn second_is_a_time(before: [Token], after: [Token]) -> Bool {
+  previous = before.last_where(token => token.word is not :filler)
+  previous?.word is some(:number(_) | :factor(_) | :for_time | :in_time)
+    or after.first()?.text == "of"
+}
+
+// Returns a move's words without any "second" that means "another", as in "a second cartwheel".
+fn without_ordinals(tokens: [Token]) -> List<Token> {
+  name_at = tokens.find_where(token => token.word is :action(_)) else return tokens
+  var kept = List<Token>()
+  for at, token in tokens[..name_at] {
+    if token.text != "second" or second_is_a_time(tokens[..at], tokens[at + 1..]) {
+      kept.push(token)
+    }
+  }
+
+  kept + tokens[name_at..]
+}
+
 fn read_phrase(tokens: [Token]) -> Phrase {
   var phrase = Phrase {}, rest = Deque<words.Word>()
   for at, token in tokens {
@@ -162,7 +182,7 @@ fn keeping_still(phrase: Phrase, least_ticks: Size) -> Move {
 }
 
 fn read_move(tokens: [Token]) -> Move {
-  phrase = read_phrase(tokens)
+  phrase = read_phrase(without_ordinals(tokens))
   action = phrase.action else fail Problem.no_move
   if phrase.pace is not none and phrase.time?.sets_pace == true { fail Problem.pace_and_in }
   match action {

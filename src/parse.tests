@@ -223,6 +223,7 @@ expect first_move("a 2 second spin") == turn(:pirouette, 1.0, 400)
 expect first_move("a half second spin") == turn(:pirouette, 1.0, 100)
 expect first_move("a second of fast cartwheels") == turn(:cartwheel, 2.0, 200)
 expect parse("twice a second spin") fails Mistake { problem: :rate, .. }
+expect parse("spin 2 and a second half flip") == parse("spin 2, a half flip")
 expect parse("a second flip left") fails Mistake { text: "a second flip left", .. }
 
 test "the other units are times, before a move's name or after it" {
