@@ -38,8 +38,13 @@ fn track_of(moves: [Move], axis: Axis) -> Track {
   Track { flows: fluid.follow(speeds), head_stops_at }
 }
 
+// The tick from which the head doesn't turn at all.
+pub fn Ear.head_stops_at(self) -> Int {
+  max(@tracks[0].head_stops_at, max(@tracks[1].head_stops_at, @tracks[2].head_stops_at))
+}
+
 // The tick from which all of its fluid stays at rest.
-fn Ear.settled_at(self) -> Int {
+pub fn Ear.settled_at(self) -> Int {
   max(@tracks[0].settled_at(), max(@tracks[1].settled_at(), @tracks[2].settled_at()))
 }
 

@@ -4,6 +4,13 @@ fn report_on(routine: Str) -> Text { report(ears.tumble(parse(routine))) }
 
 expect report_on("rest") == "Your head never moves, so the chord is steady."
 
+test "a time is printed as its float is, in the first minute and in the last that a routine has" {
+  from = each(0, 6 * 3600 * 200)
+  for ticks in from..from + 60 * 200 {
+    expect "{seconds(ticks)}" == (F64(ticks) / 200.0).to_fixed(2)
+  }
+}
+
 test "each note says what its fluid is doing when the head stops" {
   expect report_on("backflip, rest for 20 seconds, spin right, gentle stop") == """
     You stop after 24.00 s, and are dizzy for 13.76 s more.
