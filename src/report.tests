@@ -41,3 +41,8 @@ test "the right counter-turn beats both too little and too much" {
   expect report_on("3 spins, 1.71 spins right").contains("only sloshing")
   expect report_on("3 spins, 3 spins right").contains("swirling right at 0.27")
 }
+
+test "dawdling doesn't beat a counter-turn" {
+  expect report_on("3 spins, 0.001 cartwheels in 20s").contains("all quiet 23.26 s")
+  expect report_on("3 spins, 1.71 spins right").contains("all quiet 7.02 s")
+}
