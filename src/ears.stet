@@ -5,8 +5,8 @@ import ./tuning { Axis }
 
 // What happens to one loop.
 pub data Track {
-  flows: List<Flow>,   // Its fluid's flow at each tick, until that's at rest for good.
-  head_stops_at: Int,  // The tick from which the head doesn't turn about its axis.
+  flows: List<Flow>,    // Its fluid's flow at each tick, until that's at rest for good.
+  head_stops_at: Size,  // The tick from which the head doesn't turn about its axis.
 }
 
 // The fluid is at rest before its track begins, and after it ends.
@@ -27,7 +27,16 @@ pub data Ear { tracks: [Track; 3] }
 
 pub fn Ear.track(self, axis: Axis) -> read Track { @tracks[Int(axis)] }
 
+// Whether this is the first tick from which the head doesn't turn about the axis.
+spec fn is_stop(moves: [Move], axis: Axis, stop: Int) -> Bool {
+  (stop == 0 or routine.speed_at(moves, axis, stop - 1) != 0) and every tick: Size {
+    if tick >= stop { routine.speed_at(moves, axis, tick) == 0 }
+  }
+}
+
 fn track_of(moves: [Move], axis: Axis) -> Track {
+  claim is_stop(moves, axis, result.head_stops_at)
+
   speeds = routine.head_speeds(moves, axis)
   head_stops_at = if speeds.find_last_where(speed => speed != 0) is some(tick) {
     tick + 1
@@ -82,6 +91,14 @@ pub fn tumble(moves: [Move]) -> Ears {
     if every move in moves { move.speed(axis) == 0 } { result.left.track(axis).flows == [0] }
   }
 
+  // Each track says just when the head stops, and just when its fluid does.
+  claim every axis: Axis {
+    spec track = result.left.track(axis)
+    is_stop(moves, axis, track.head_stops_at)
+      and track.flow(track.settled_at()) == 0
+      and (track.settled_at() == 0 or track.flow(track.settled_at() - 1) != 0)
+  }
+
   // The ears are always opposite, and everything is at rest by the end.
   claim every axis: Axis {
     every tick: Size {
@@ -118,4 +135,41 @@ pub proof fn mirroring_swaps_the_ears(moves: [Move]) {
 
   // The right ear feels the mirrored routine, and a second mirror undoes the first.
   prove routine.mirrored(routine.mirrored(moves)) == moves
+}
+
+spec fn have_the_same_times(a: Track, b: Track) -> Bool {
+  a.head_stops_at == b.head_stops_at and a.settled_at() == b.settled_at()
+}
+
+pub proof fn mirroring_keeps_the_times(moves: [Move], axis: Axis) {
+  claim have_the_same_times(
+    tumble(routine.mirrored(moves)).left.track(axis),
+    tumble(moves).left.track(axis),
+  )
+
+  mirroring_swaps_the_ears(moves)
+  routine.mirrored_speeds_are_opposite(moves, routine.mirrored(moves), axis)
+}
+
+pub proof fn resting_keeps_the_times(moves: [Move], rest: Move, rested: [Move], axis: Axis) {
+  require routine.stops_are_whole(moves), moves.last() is some(end) and end.turn is none
+  require rest.turn is none, rested == moves + [rest]
+
+  spec plain = tumble(moves).left.track(axis)
+  spec longer = tumble(rested).left.track(axis)
+  claim have_the_same_times(longer, plain)
+
+  routine.a_stop_leaves_the_head_still(moves, moves.size - 1, axis)
+  prove rested[..rested.size - 1] == moves
+  prove every tick: Size {
+    routine.speed_at(rested, axis, tick) == routine.speed_at(moves, axis, tick)
+  }
+
+  prove every tick: Size { longer.flow(tick) == plain.flow(tick) } by {
+    fluid.keeping_still_longer_changes_nothing(
+      routine.speeds_of(moves, axis),
+      routine.speeds_of(rested, axis),
+      tick,
+    )
+  }
 }

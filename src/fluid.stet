@@ -127,6 +127,19 @@ proof fn never_stirs(speeds: [Speed], tick: Int) {
   if tick > 0 { never_stirs(speeds, tick - 1) }
 }
 
+pub proof fn keeping_still_longer_changes_nothing(speeds: [Speed], longer: [Speed], tick: Int) {
+  require longer.size >= speeds.size
+  require every i in 0..longer.size {
+    longer[i] == if i < speeds.size { speeds[i] } else { 0 }
+  }
+
+  claim fluid_at(longer, tick) == fluid_at(speeds, tick)
+
+  if tick > 0 {
+    keeping_still_longer_changes_nothing(speeds, longer, tick - 1)
+  }
+}
+
 spec fn are_opposite(a: Loop, b: Loop) -> Bool {
   a.head == -b.head and a.swirl == -b.swirl and a.jolt == -b.jolt and a.slosh == -b.slosh
 }
@@ -152,6 +165,7 @@ pub proof fn opposite_turns_give_opposite_flows(a: [Speed], b: [Speed], tick: In
 pub fn follow(speeds: [Speed]) -> List<Flow> {
   claim terminates
   claim result.size >= 1 and result[0] == 0
+  claim if result.size > 1 { result[result.size - 2] != 0 }
   claim every tick, flow in result { flow == flow_at(speeds, tick) }
   claim every tick: Size {
     if tick >= result.size - 1 { flow_at(speeds, tick) == 0 }

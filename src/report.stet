@@ -1,6 +1,7 @@
 // The score: how long the dizziness lasts, and which way a counter-turn should go.
 import ./ears { Ear, Ears, Track }
 import ./fluid { ticks_per_second, turn_per_second }
+import ./routine { Move }
 import ./tuning { Axis }
 
 // A time as it's printed.
@@ -17,6 +18,8 @@ fn seconds(ticks: Size) -> Seconds {
 
 // How long the fluid goes on for, once the head has stopped for good.
 fn dizzy_ticks(ear: Ear) -> Size { max(ear.settled_at() - ear.head_stops_at(), 0) }
+
+fn score(ears: Ears) -> Seconds { seconds(dizzy_ticks(ears.left)) }
 
 table direction(axis: Axis, is_positive: Bool) -> Str {
   :somersault | true  => "forward"
@@ -45,11 +48,56 @@ pub fn report(ears: Ears) -> Text {
   stop = ears.left.head_stops_at()
   if stop == 0 { return "Your head never moves, so the chord is steady." }
 
-  dizzy = dizzy_ticks(ears.left)
-  var text = "You stop after {seconds(stop)} s, and are dizzy for {seconds(dizzy)} s more."
+  var text = "You stop after {seconds(stop)} s, and are dizzy for {score(ears)} s more."
   for axis in Axis.all {
     text.add("\n  {axis.name.pad_end(10)}  {describe_note(axis, ears.left.track(axis), stop)}")
   }
 
   text
+}
+
+spec fn in_ticks(time: Seconds) -> Int { time.units * ticks_per_second / 100 }
+
+// Nothing moves after the score, but for the fluid in the 0.01 s that rounding may have taken off.
+pub proof fn all_is_quiet_by_the_score(moves: [Move], axis: Axis, tick: Size) {
+  spec tumbled = ears.tumble(moves)
+  spec scored = in_ticks(score(tumbled))
+  claim if tick > scored { routine.speed_at(moves, axis, tick) == 0 }
+  claim if tick >= scored + in_ticks(0.01) {
+    tumbled.left.track(axis).flow(tick) == 0 and tumbled.right.track(axis).flow(tick) == 0
+  }
+}
+
+// Nor is the score more than 0.01 s later than a tick from which nothing moves.
+pub proof fn the_score_is_no_later_than_the_quiet(moves: [Move], quiet: Size) {
+  require every axis: Axis {
+    every tick: Size {
+      if tick >= quiet {
+        routine.speed_at(moves, axis, tick) == 0
+          and ears.tumble(moves).left.track(axis).flow(tick) == 0
+      }
+    }
+  }
+
+  claim in_ticks(score(ears.tumble(moves))) <= quiet + in_ticks(0.01)
+}
+
+pub proof fn mirroring_keeps_the_score(moves: [Move]) {
+  claim score(ears.tumble(routine.mirrored(moves))) == score(ears.tumble(moves))
+
+  ears.mirroring_keeps_the_times(moves, :cartwheel)
+  ears.mirroring_keeps_the_times(moves, :somersault)
+  ears.mirroring_keeps_the_times(moves, :pirouette)
+}
+
+// `parse` gives only routines that end in a whole stop, and `rested` is another such routine.
+pub proof fn a_final_rest_keeps_the_score(moves: [Move], rest: Move, rested: [Move]) {
+  require routine.stops_are_whole(moves), moves.last() is some(end) and end.turn is none
+  require rest.turn is none, rested == moves + [rest]
+
+  claim score(ears.tumble(rested)) == score(ears.tumble(moves))
+
+  ears.resting_keeps_the_times(moves, rest, rested, :cartwheel)
+  ears.resting_keeps_the_times(moves, rest, rested, :somersault)
+  ears.resting_keeps_the_times(moves, rest, rested, :pirouette)
 }
