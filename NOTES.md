@@ -11,9 +11,9 @@
   but the two ears' waves stay out of step until the fluid rests, so the note can be up to 40%
   softer. In `cartwheel for 30s` it's 35% softer. Bringing them into step sooner would take a bend
   that doesn't come from the fluid's pull, and not mixing the ears would lose the throb.
-- **Should a very slow ending count against the score?** The score counts from when the head last
-  moves, so `3 spins, 0.001 cartwheels in 20s` wins the sport with no counter-turn. It could count
-  from the end of the first move, or from the start.
+- **Is "the time at which my head last moves" the one that's printed?** Here it is. If the fluid
+  stops just as the head does, a stop at 6.255 s can be printed as 6.25 s, with 0.00 s more, and so
+  score 6.25 s. Rounding that score up would make it disagree with the first line.
 - **How faint does a tick have to be?** A note's pitch changes every 0.005 s. In a sudden stop from
   the top speed, those steps leave ticks about 69 dB below full volume, which is taken to be
   inaudible under the chord. Nobody has listened yet. The alternative is to glide between pitches.
@@ -28,6 +28,9 @@
 7. The same routine, options and seed give me the same file.
 8. Beginning a move with `a second` gives me the same sound and score as beginning it with `a`,
    unless `of` comes next.
+9. My score is never less than the time at which my head last moves, and, but for rounding, every
+   loop has settled by then.
+10. Neither mirroring my routine nor resting after I've stopped changes my score.
 
 ## Other rules
 - A turn to the left or forward bends its note up in the left ear. The bend is 4% for each turn a
@@ -43,8 +46,8 @@
 - A routine that ends with the head moving gets an ordinary stop.
 - The file has 1.5 s of resting chord before the routine and after it has settled, and fades in and
   out over 0.75 s. It's 16-bit stereo at 48 kHz, and replaces any file of the same name.
-- The score counts from when the head last moves, so a final rest doesn't change it. It goes to
-  standard error.
+- The score and the lines before it go to standard error. Their times leave out the file's first
+  1.5 s of resting chord.
 - `and` between a number and a fraction adds them, so `spin 2 and half a flip` needs a comma instead.
   After `once` or `twice`, it does so only if the fraction has no move of its own. It never does
   across a `second`, so `spin 2 and a second half flip` is two moves.

@@ -12,6 +12,7 @@ Build it with `stet release -o out/dizzy`, and then:
       cartwheel   swirling left at 0.31 turns a second, settles in 13.90 s
       somersault  undisturbed
       pirouette   swirling left at 0.20 turns a second, settles in 12.22 s
+    Score: all quiet 16.94 s after the start.
 
 That saves dizzy.wav. Here are some more to try:
 
@@ -19,8 +20,13 @@ That saves dizzy.wav. Here are some more to try:
     out/dizzy "a fast double backflip, rest, half a slow cartwheel right" --chord minor --gurgle 100
     out/dizzy "stand still for 5 seconds" --root 165 --chord fifths
 
-**The sport.** `3 pirouettes` leaves you dizzy for 15.85 s, and `3 pirouettes, a pirouette right`
-for 11.88 s. If the fluid is still swirling left, turn further right. Can you get under 3 s?
+**The sport** is to quiet things soonest, so a lower score is better. It's the first line's two
+times added together. So your counter-turns count, and so does a rest before or between turns, but
+resting after you've stopped for good doesn't. A head that never moves gets no score.
+
+`3 pirouettes` scores 19.10 s, and `3 pirouettes, a pirouette right` 16.13 s. If the fluid is still
+swirling left, turn further right, and don't dawdle. Can you begin with `3 pirouettes`, and get
+under 7 s?
 
 ## Routines
 Put commas, "and" or "then" between moves. Within a move, the words can come in any order.
@@ -89,6 +95,11 @@ proofs are in src/promises.stet.
 - Every stop or rest leaves the head still, and every routine ends with one. No move eases in over
   less than 0.05 s.
 
+**Proved of the score,** in src/report.stet:
+- The head moves in steps of 0.005 s, and none that it moves in begins later than the score.
+- The score is within 0.01 s, for rounding, of when the head and all six loops are at rest for good.
+- Neither mirroring a routine nor adding a rest after its last stop changes the score.
+
 **Only tested:**
 - That nothing clicks. The tests look for sound above the music's highest pitch, in generated
   routines and tunings, and in the hardest stops and shaking at the lowest and highest roots. They
@@ -100,7 +111,8 @@ proofs are in src/promises.stet.
 - How the fluid moves after that first pull: the four seconds of lag, that the slosh is heard three
   times a second, that a more sudden stop has a higher peak of it, that no note bends past zero
   hertz, and that it all settles within half a minute.
-- Reading the routine and the options, the score, the rest of the WAV's header, saving the file, and
-  that a second run gives the same file.
+- The lines that are printed, including that the last has that score, and agrees with the first.
+- Reading the routine and the options, the rest of the WAV's header, saving the file, and that a
+  second run gives the same file.
 
 **Checked on every run:** that the sound fits in a WAV. slow/longest.sh tries the longest routine.

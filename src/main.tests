@@ -54,9 +54,28 @@ test "the spec's routine is scored" with scenarios {
           cartwheel   swirling left at 0.31 turns a second, settles in 13.90 s
           somersault  undisturbed
           pirouette   swirling left at 0.20 turns a second, settles in 12.22 s
+        Score: all quiet 16.94 s after the start.
 
         """,
     }
+  })
+}
+
+test "the score is the last line on standard error" with scenarios {
+  (command, score) = each(
+    ("a cartwheel, then a second fast cartwheel", "16.79"),
+    ("a double flip and a second double flip", "20.81"),
+    ("a second of fast cartwheels, wait a second, a 2 second spin", "18.96"),
+    ("3 spins", "19.10"),
+    ("3 spins, 0.001 cartwheels in 20s", "23.26"),
+    ("3 spins, 1.71 spins right, rest for 30s --mirror", "7.02"),
+    ("rest for 2s, 3 spins", "21.10"),
+  )
+
+  with_tool(() => {
+    ran = run_command(command)
+    expect ran.exit_code == 0 and ran.stdout == ""
+    expect ran.stderr.ends_with("\nScore: all quiet {score} s after the start.\n")
   })
 }
 

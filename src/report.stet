@@ -1,4 +1,4 @@
-// The score: how long the dizziness lasts, and which way a counter-turn should go.
+// Tells how long the dizziness lasts, which way a counter-turn should go, and the score.
 import ./ears { Ear, Ears, Track }
 import ./fluid { ticks_per_second, turn_per_second }
 import ./routine { Move }
@@ -19,7 +19,11 @@ fn seconds(ticks: Size) -> Seconds {
 // How long the fluid goes on for, once the head has stopped for good.
 fn dizzy_ticks(ear: Ear) -> Size { max(ear.settled_at() - ear.head_stops_at(), 0) }
 
-fn score(ears: Ears) -> Seconds { seconds(dizzy_ticks(ears.left)) }
+// When all is quiet, counted from the start. Each time is rounded before they're added, so that the
+// score agrees with the report's first line.
+fn score(ears: Ears) -> Seconds {
+  seconds(ears.left.head_stops_at()) + seconds(dizzy_ticks(ears.left))
+}
 
 table direction(axis: Axis, is_positive: Bool) -> Str {
   :somersault | true  => "forward"
@@ -48,12 +52,13 @@ pub fn report(ears: Ears) -> Text {
   stop = ears.left.head_stops_at()
   if stop == 0 { return "Your head never moves, so the chord is steady." }
 
-  var text = "You stop after {seconds(stop)} s, and are dizzy for {score(ears)} s more."
+  dizzy = dizzy_ticks(ears.left)
+  var text = "You stop after {seconds(stop)} s, and are dizzy for {seconds(dizzy)} s more."
   for axis in Axis.all {
     text.add("\n  {axis.name.pad_end(10)}  {describe_note(axis, ears.left.track(axis), stop)}")
   }
 
-  text
+  text + "\nScore: all quiet {score(ears)} s after the start."
 }
 
 spec fn in_ticks(time: Seconds) -> Int { time.units * ticks_per_second / 100 }

@@ -1,4 +1,5 @@
 import ./parse { parse }
+import ./samples { Spoken, routine_of }
 
 fn report_on(routine: Str) -> Text { report(ears.tumble(parse(routine))) }
 
@@ -17,6 +18,7 @@ test "each note says what its fluid is doing when the head stops" {
       cartwheel   undisturbed
       somersault  already settled
       pirouette   swirling right at 0.30 turns a second, settles in 13.76 s
+    Score: all quiet 37.76 s after the start.
     """
 }
 
@@ -45,4 +47,54 @@ test "the right counter-turn beats both too little and too much" {
 test "dawdling doesn't beat a counter-turn" {
   expect report_on("3 spins, 0.001 cartwheels in 20s").contains("all quiet 23.26 s")
   expect report_on("3 spins, 1.71 spins right").contains("all quiet 7.02 s")
+}
+
+test "README's scores are right, and its challenge can be met" {
+  expect report_on("3 pirouettes").contains("all quiet 19.10 s")
+  expect report_on("3 pirouettes, a pirouette right").contains("all quiet 16.13 s")
+  expect report_on("3 pirouettes, 1.9 fast pirouettes right").contains("all quiet 6.58 s")
+}
+
+test "a rest before or between turns counts" {
+  expect report_on("rest for 2s, 3 spins").contains("all quiet 21.10 s")
+  expect report_on("flip, rest for 30s, 3 spins").contains("all quiet 50.09 s")  // 34.24 + 15.85
+}
+
+// The head's last moving tick is the one from 6.25 s to 6.255 s.
+test "if the fluid stops with the head, the score is the time of the stop" {
+  expect report_on("0.11680684 spins in 1s, 0.00501 spins right in 5.01s") == """
+    You stop after 6.25 s, and are dizzy for 0.00 s more.
+      cartwheel   undisturbed
+      somersault  undisturbed
+      pirouette   already settled
+    Score: all quiet 6.25 s after the start.
+    """
+}
+
+fn hundredths_in(line: Str) -> List<Int> {
+  line.words().filter_map(word => word.replace(".", "").to_int())
+}
+
+test "the printed score is the proved one, and the sum of the first line's times" (said: Spoken) {
+  moves = parse(routine_of(said))
+  tumbled = ears.tumble(moves)
+  text = report(tumbled)
+  if moves.all(move => (move.turn?.speed else 0) == 0) {
+    expect text == "Your head never moves, so the chord is steady."
+  } else {
+    lines = text.lines()
+    expect lines.size == 5
+    expect hundredths_in(lines[4]) == [hundredths_in(lines[0]).sum()]
+    expect hundredths_in(lines[4]) == [score(tumbled).units]
+  }
+}
+
+test "neither a mirror nor a rest after the stop changes the printed score" (said: Spoken) {
+  written = routine_of(said)
+  plain = report_on(written)
+  mirrored = report(ears.tumble(routine.mirrored(parse(written))))
+  expect mirrored.lines().last() == plain.lines().last()
+  for rest in ["rest for 0.005s", "rest for 30s", "stop, gentle stop, wait"] {
+    expect report_on("{written}, {rest}") == plain
+  }
 }
