@@ -1,22 +1,9 @@
 # Notes
 
 ## Open questions
-- **What does mirroring do to a somersault?** In a real mirror, a forward somersault stays forward.
-  Swapping the ears would then change nothing, so it couldn't bend its note up in one ear and down
-  in the other. The spec asks for both, so here a mirrored routine reverses *every* turn: left and
-  right trade places, and so do forward and backward.
-- **Whose are "the tuning and the amount of seeded gurgle"?** They may be the builder's or the
-  listener's. Both are options, with defaults.
-- **Should a healed chord be just like the resting one?** In a steady spin it's in tune and steady,
-  but the two ears' waves stay out of step until the fluid rests, so the note can be up to 40%
-  softer. In `cartwheel for 30s` it's 35% softer. Bringing them into step sooner would take a bend
-  that doesn't come from the fluid's pull, and not mixing the ears would lose the throb.
 - **Is "the time at which my head last moves" the one that's printed?** Here it is. If the fluid
   stops just as the head does, a stop at 6.255 s can be printed as 6.25 s, with 0.00 s more, and so
   score 6.25 s. Rounding that score up would make it disagree with the first line.
-- **How faint does a tick have to be?** A note's pitch changes every 0.005 s. In a sudden stop from
-  the top speed, those steps leave ticks about 69 dB below full volume, which is taken to be
-  inaudible under the chord. Nobody has listened yet. The alternative is to glide between pitches.
 
 ## Rules that must always hold
 1. If I keep my head still, the chord is perfectly steady, however much gurgle I ask for.
@@ -33,6 +20,10 @@
 10. Neither mirroring my routine nor resting after I've stopped changes my score.
 
 ## Other rules
+- A mirror reverses every turn, somersaults too.
+- The tuning and the gurgle are options, with defaults.
+- A healed chord is in tune and steady, and may be softer than the resting one. The two ears' waves
+  stay out of step until the fluid rests, which takes up to 40% off the note.
 - A turn to the left or forward bends its note up in the left ear. The bend is 4% for each turn a
   second that the fluid lags by, and the lag fades with a time constant of four seconds.
 - A change of speed makes the fluid slosh three times a second. The more sudden, the more slosh.
@@ -41,6 +32,7 @@
 - The head takes a quarter of a second to ease into each turn, while it eases out of the one before.
   So a count of turns is nominal, and a sudden stop cuts the last one a little short.
 - No stop is quicker than a sudden one. `stop in 0.005s` takes 0.05 s, since it would click.
+- The ticks of the hardest stop, about 69 dB below full volume, are too faint to count as clicks.
 - A stop or a rest always brings the head to a halt. After a turn, `rest for 0.1s` takes the 0.25 s
   that stopping does, and `gentle stop for 1s` takes 2 s.
 - A routine that ends with the head moving gets an ordinary stop.

@@ -85,7 +85,8 @@ proofs are in src/promises.stet.
 - Once its fluid hasn't been pulled for an eighth of a second, a note is calm and in tune, with no
   bubble, even if you're still spinning.
 - Each 0.005 s takes up a note's wave, its loudness and its bubble where the last left off, and a
-  bubble starts from silence. That rules out some causes of clicks, but not all.
+  bubble starts from silence. That rules out some causes of clicks, but not all, nor the faint
+  ticks that are described below.
 
 **Proved of the fluid and the head:**
 - The two ears' fluid always moves in exactly opposite ways.
@@ -101,7 +102,9 @@ proofs are in src/promises.stet.
 - Neither mirroring a routine nor adding a rest after its last stop changes the score.
 
 **Only tested:**
-- That nothing clicks. The tests look for sound above the music's highest pitch, in generated
+- That nothing clicks, apart from faint ticks. A note's pitch changes in steps, and in a sudden stop
+  from top speed those leave ticks about 69 dB below full volume. They lie below the pitches that
+  the tests search. The tests look for sound above the music's highest pitch, in generated
   routines and tunings, and in the hardest stops and shaking at the lowest and highest roots. They
   would find a jump 70 dB below full volume at the lowest root, but only 53 dB at the highest, or
   62 dB there without bubbles. A bubble's shape is checked by itself, at any pitch.
