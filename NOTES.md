@@ -1,9 +1,8 @@
 # Notes
 
 ## Open questions
-- **Is "the time at which my head last moves" the one that's printed?** Here it is. If the fluid
-  stops just as the head does, a stop at 6.255 s can be printed as 6.25 s, with 0.00 s more, and so
-  score 6.25 s. Rounding that score up would make it disagree with the first line.
+- **Does the usual stop count toward the coach's six hours?** Here it doesn't, just as it doesn't in
+  a routine that I type. So the coach may use all of the six hours, and stop 0.25 s after them.
 
 ## Rules that must always hold
 1. If I keep my head still, the chord is perfectly steady, however much gurgle I ask for.
@@ -15,9 +14,14 @@
 7. The same routine, options and seed give me the same file.
 8. Beginning a move with `a second` gives me the same sound and score as beginning it with `a`,
    unless `of` comes next.
-9. My score is never less than the time at which my head last moves, and, but for rounding, every
-   loop has settled by then.
+9. My score is never less than the printed time at which my head last moves, and, but for rounding,
+   every loop has settled by then.
 10. Neither mirroring my routine nor resting after I've stopped changes my score.
+11. Typing my routine, a comma and the coach's words, with my other options, gives me the coach's
+    file byte for byte, and its five lines.
+12. The coach never makes my score worse, and par is always the score that it gets.
+13. If I write every turn the other way, the coach gives the same counter-turns the other way, so my
+    ears swap exactly.
 
 ## Other rules
 - A mirror reverses every turn, somersaults too.
@@ -49,3 +53,16 @@
   since a WAV can't hold much more.
 - A routine or an option that isn't understood exits with 2 and saves nothing. A failed save exits
   with 1.
+- The coach's choice depends on my moves alone. It adds an ending only if that lowers the printed
+  score, and keeps the finished routine within six hours.
+- I've turned about an axis if my head moved about it, so `0 flips in 2s` gives the coach no
+  somersault to use.
+- No single counter-turn scores lower than the coach's ending, and nor does changing one of its
+  counts by 0.01. Of endings that tie, it takes the one with fewer counter-turns, then the smaller
+  count, and then the slower pace.
+- After the coach's ending I'm dizzy for under 4 s, unless the six hours leave no room for that.
+- `two cartwheels, a pirouette and a sudden stop` is coached to 6.40 s or less, and `2 cartwheels,
+  2 backflips, 3 fast spins right` to 9.70 s or less.
+- `--coach` or `--par` adds at most two seconds to a run, however long the routine.
+- The sixth line goes to standard error. There's none if my head never moves, or if the save fails.
+  `--coach` and `--par` together exit with 2, and save nothing.
