@@ -5,7 +5,7 @@ import ./tuning { Axis }
 import ./words { Action, Direction, Pace, Token, UnknownWord }
 
 // A WAV holds 6 hours and 12 minutes, which leaves the chord plenty of time to settle.
-const max_ticks = 6 * 3600 * ticks_per_second
+pub const max_ticks = 6 * 3600 * ticks_per_second
 
 pub table Problem | advice: Str {
   empty           | "describe a routine, such as \"two cartwheels and a sudden stop\""
@@ -169,6 +169,9 @@ fn stop(pace: Pace) -> Move {
   Move { turn: none, ticks: ease_ticks(pace), ease_ticks: ease_ticks(pace) }
 }
 
+// What follows a routine that ends on a turn.
+pub const usual_stop = stop(:normal)
+
 fn keeping_still(phrase: Phrase, least_ticks: Size) -> Move {
   if phrase.count is not none or phrase.direction is not none { fail Problem.not_a_turn }
   stopping = stop(phrase.pace else :normal)
@@ -206,6 +209,13 @@ pub fn parse(text: Str) -> List<Move> {
   // The routine ends with one, so its end is no sudden change of speed either.
   claim if succeeds { result.last() is some(end) and end.turn is none }
 
+  var moves = typed_moves(text)
+  if moves.last()?.turn is not none { moves.push(usual_stop) }
+  moves
+}
+
+// Returns just the moves that were typed, so the head may still be turning after the last.
+pub fn typed_moves(text: Str) -> List<Move> {
   tokens = words.tokens(text) catch e { fail Mistake { problem: :unknown_word, text: e.text } }
   var moves = List<Move>(), ticks = 0
   for said in tokens.split_where(token => token.word == :separator) {
@@ -223,7 +233,6 @@ pub fn parse(text: Str) -> List<Move> {
     moves.push(move)
   }
 
-  last = moves.last() else fail Mistake { problem: :empty, text }
-  if last.turn is not none { moves.push(stop(:normal)) }
+  if moves.is_empty() { fail Mistake { problem: :empty, text } }
   moves
 }

@@ -43,6 +43,11 @@ expect first_move("stop suddenly for 3 seconds") == still(600, 10)
 expect first_move("rest") == still(200, 50)
 expect first_move("stand still for six hours") == still(4_320_000, 50)
 
+test "the typed moves have a stop only if one was typed" {
+  expect typed_moves("spin") == [turn(:pirouette, 1.0, 200)]
+  expect typed_moves("spin, stop") == parse("spin")
+}
+
 test "a move's words can come in any order" (seed: Int) {
   (parts, expected) = each(
     ("three,slow,cartwheels,to the right", turn(:cartwheel, -0.5, 1200)),

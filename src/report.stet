@@ -25,7 +25,7 @@ fn score(ears: Ears) -> Seconds {
   seconds(ears.left.head_stops_at()) + seconds(dizzy_ticks(ears.left))
 }
 
-table direction(axis: Axis, is_positive: Bool) -> Str {
+pub table direction(axis: Axis, is_positive: Bool) -> Str {
   :somersault | true  => "forward"
   :somersault | false => "backward"
   _           | true  => "left"

@@ -1,0 +1,41 @@
+// The counter-turns that the coach may finish a routine with, as moves and as words.
+import ./fluid { ticks_per_second, turn_per_second }
+import ./parse { usual_stop }
+import ./report { direction }
+import ./routine { Move, Turn }
+import ./tuning { Axis }
+import ./words { Pace }
+
+// In hundredths of a turn.
+pub type Count = Int where it >= 1
+
+// Left and forward are positive.
+pub data CounterTurn { axis: Axis, is_positive: Bool, pace: Pace, count: Count }
+
+pub type Ending = List<CounterTurn>
+
+pub table ticks_per_hundredth(pace: Pace) -> Int {
+  :slow   => 4
+  :normal => 2
+  :fast   => 1
+}
+
+pub fn CounterTurn.ticks(self) -> Size { @count * ticks_per_hundredth(@pace) }
+
+// The move that its words are read as.
+pub fn CounterTurn.move(self) -> Move {
+  speed = turn_per_second / 100 * ticks_per_second / ticks_per_hundredth(@pace)
+  Move {
+    turn: Turn { axis: @axis, speed: if @is_positive { speed } else { -speed } },
+    ticks: @ticks(),
+    ease_ticks: usual_stop.ease_ticks,
+  }
+}
+
+fn CounterTurn.words(self) -> Text {
+  pace = if @pace == :normal { "" } else { "{@pace.name} " }
+  "{@count / 100}.{(@count % 100).zero_pad(2)} {pace}{@axis.name}s {direction(@axis, @is_positive)}"
+}
+
+// Returns an ending as it would be typed.
+pub fn in_words(ending: [CounterTurn]) -> Text { ending.map(turn => turn.words()).join(", ") }
