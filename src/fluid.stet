@@ -33,19 +33,21 @@ type Swing = Int where -2 * max_slosh <= it <= 2 * max_slosh
 
 spec fn energy(jolt: Int, slosh: Int) -> Int { jolt * jolt + slosh * slosh }
 
-type Loop {
-  head: Speed = 0,   // How fast the loop's wall turns.
-  swirl: Speed = 0,  // How fast the fluid goes around, apart from its slosh.
-  jolt: Int = 0,     // The part of the slosh that a change in the head's speed kicks.
-  slosh: Int = 0,    // The part that's heard, a quarter of a cycle behind.
+pub type Loop {
+  pub readonly head: Speed = 0,  // How fast the loop's wall turns.
+  swirl: Speed = 0,              // How fast the fluid goes around, apart from its slosh.
+  jolt: Int = 0,                 // The part of the slosh that a change in the head's speed kicks.
+  slosh: Int = 0,                // The part that's heard, a quarter of a cycle behind.
 }
   claim energy(@jolt, @slosh) <= energy(max_slosh, 0)
+
+pub const at_rest = Loop {}
 
 pub const max_flow = max_speed + max_slosh / slosh_divisor
 pub type Flow = Int where -max_flow <= it <= max_flow
 
 // How fast the fluid moves.
-fn Loop.flow(self) -> Flow { @swirl + @slosh / slosh_divisor }
+pub fn Loop.flow(self) -> Flow { @swirl + @slosh / slosh_divisor }
 
 // This is zero just when the fluid moves as one with the head, which may be spinning.
 spec fn Loop.unrest(self) -> Int { (@head - @swirl).abs() + energy(@jolt, @slosh) }
@@ -75,7 +77,7 @@ fn rock(jolt: Swing, slosh: Swing) -> (Int, Int) {
 }
 
 // Returns the loop one tick later, when the head turns at this speed.
-fn Loop.after(self, head: Speed) -> Loop {
+pub fn Loop.after(self, head: Speed) -> Loop {
   claim never panics
   claim result.head == head
 

@@ -1,11 +1,11 @@
 // Tells how long the dizziness lasts, which way a counter-turn should go, and the score.
-import ./ears { Ear, Ears, Track }
+import ./ears { Ears, Track }
 import ./fluid { ticks_per_second, turn_per_second }
 import ./routine { Move }
 import ./tuning { Axis }
 
 // A time as it's printed.
-type Seconds = Decimal(2)
+pub type Seconds = Decimal(2)
 
 // An odd number of ticks is halfway between two hundredths, and goes whichever way its float does.
 fn seconds(ticks: Size) -> Seconds {
@@ -17,13 +17,15 @@ fn seconds(ticks: Size) -> Seconds {
 }
 
 // How long the fluid goes on for, once the head has stopped for good.
-fn dizzy_ticks(ear: Ear) -> Size { max(ear.settled_at() - ear.head_stops_at(), 0) }
+fn dizzy_ticks(stop: Int, settled: Int) -> Size { max(settled - stop, 0) }
 
 // When all is quiet, counted from the start. Each time is rounded before they're added, so that the
 // score agrees with the report's first line.
-fn score(ears: Ears) -> Seconds {
-  seconds(ears.left.head_stops_at()) + seconds(dizzy_ticks(ears.left))
+pub fn score_at(stop: Int, settled: Int) -> Seconds {
+  seconds(stop) + seconds(dizzy_ticks(stop, settled))
 }
+
+pub fn score(ears: Ears) -> Seconds { score_at(ears.left.head_stops_at(), ears.left.settled_at()) }
 
 pub table direction(axis: Axis, is_positive: Bool) -> Str {
   :somersault | true  => "forward"
@@ -52,7 +54,7 @@ pub fn report(ears: Ears) -> Text {
   stop = ears.left.head_stops_at()
   if stop == 0 { return "Your head never moves, so the chord is steady." }
 
-  dizzy = dizzy_ticks(ears.left)
+  dizzy = dizzy_ticks(stop, ears.left.settled_at())
   var text = "You stop after {seconds(stop)} s, and are dizzy for {seconds(dizzy)} s more."
   for axis in Axis.all {
     text.add("\n  {axis.name.pad_end(10)}  {describe_note(axis, ears.left.track(axis), stop)}")

@@ -18,6 +18,11 @@ pub fn Move.speed(self, axis: Axis) -> Speed {
   if @turn is some(turn) and turn.axis == axis { turn.speed } else { 0 }
 }
 
+// How fast the head turns in one of this move's ticks, if it came into the move at speed `from`.
+pub fn Move.speed_in(self, tick: Size, axis: Axis, from: Speed) -> Speed {
+  wave.between(from, @speed(axis), min(tick + 1, @ease_ticks), @ease_ticks)
+}
+
 pub fn Move.mirrored(self) -> Move {
   Move { ..self, turn: @turn.map(turn => Turn { ..turn, speed: -turn.speed }) }
 }
@@ -89,8 +94,7 @@ pub fn head_speeds(moves: [Move], axis: Axis) -> List<Speed> {
       invariant speeds
         == before + range_list(0, tick).map(each_tick => eased(from, move, axis, each_tick))
 
-      progress = min(tick + 1, move.ease_ticks)
-      speeds.push(wave.between(from, move.speed(axis), progress, move.ease_ticks))
+      speeds.push(move.speed_in(tick, axis, from))
     }
   }
 
