@@ -105,6 +105,15 @@ pub fn Loop.after(self, head: Speed) -> Loop {
   Loop { head, swirl: head - lag, jolt, slosh }
 }
 
+// A quick test that saves following the fluid. It's false if there's far too much swirl to be gone
+// in `ticks`, as the head slows to a halt over `stop_ticks`.
+pub fn Loop.may_settle_in(self, ticks: Int, stop_ticks: Size) -> Bool {
+  // The slosh can hide the last of the swirl for a moment, but not for half of its cycle.
+  allowed = F64(max(ticks, 0) + ticks_per_second / 6)
+  drained = F64((lag_friction + 1) * lag_ticks) * ((allowed / F64(lag_ticks - 1)).exp() - 1.0)
+  F64(@swirl.abs() - @head.abs() * stop_ticks / lag_ticks) <= drained
+}
+
 // The fluid at any tick, as the head turns at these speeds and then keeps still forever.
 spec fn fluid_at(speeds: [Speed], tick: Int) -> Loop {
   if tick <= 0 { return Loop {} }

@@ -1,7 +1,8 @@
 // Follows a routine without keeping its history, so that many endings can be tried from where it
 // leaves off, at a cost that doesn't depend on its length.
+import ./ending { CounterTurn }
 import ./fluid { Loop, Speed, at_rest }
-import ./parse { usual_stop }
+import ./parse { max_ticks, usual_stop }
 import ./report { Seconds }
 import ./routine { Move }
 import ./tuning { Axis }
@@ -29,10 +30,19 @@ fn Trial.after(self, move: Move) -> Trial {
 }
 
 // A head that has stopped already just keeps still through the usual stop.
-fn Trial.finished(self) -> Trial {
-  var trial = @after(usual_stop)
+fn Trial.stopped(self) -> Trial { @after(usual_stop) }
+
+fn Trial.drained(self) -> Trial {
+  var trial = self
   while trial.fluid != at_rest { trial.step(0) }
   trial
+}
+
+fn Trial.settles_by(self, deadline: Int) -> Bool {
+  if not @fluid.may_settle_in(deadline - @ticks, usual_stop.ticks) { return false }
+  stopped = @stopped()
+  stopped.fluid.may_settle_in(deadline - stopped.ticks, 0)
+    and stopped.drained().settled_at <= deadline
 }
 
 // A routine so far.
@@ -56,10 +66,39 @@ pub fn Rehearsal.after(self, moves: [Move]) -> Rehearsal {
 pub fn Rehearsal.score(self) -> Seconds {
   var stop = 0, settled = 0
   for trial in @trials {
-    finished = trial.finished()
+    finished = trial.stopped().drained()
     stop = max(stop, finished.head_stops_at)
     settled = max(settled, finished.settled_at)
   }
 
   report.score_at(stop, settled)
+}
+
+pub fn Rehearsal.ticks(self) -> Size { @trials[0].ticks }
+
+// How many more ticks of moves the six hours have room for.
+pub fn Rehearsal.room(self) -> Int { max_ticks - @ticks() }
+
+// Whether this axis's fluid would be at rest for good by that tick, if the routine ended here.
+pub fn Rehearsal.settles_by(self, axis: Axis, deadline: Int) -> Bool {
+  @trials[Int(axis)].settles_by(deadline)
+}
+
+// Raises this counter-turn's count as little as it takes for its own loop to settle by the
+// deadline. Returns none if the turn would outlast the deadline or the six hours.
+pub fn Rehearsal.lengthened(self, least: CounterTurn, deadline: Int) -> CounterTurn? {
+  var trial = @trials[Int(least.axis)], turn = least
+  move = least.move()
+  from = trial.fluid.head
+  while turn.ticks() <= min(deadline - @ticks(), @room()) {
+    // A longer turn begins just as a shorter one does.
+    for tick in trial.ticks - @ticks()..turn.ticks() {
+      trial.step(move.speed_in(tick, turn.axis, from))
+    }
+
+    if trial.settles_by(deadline) { return turn }
+    turn.count += 1
+  }
+
+  none
 }
