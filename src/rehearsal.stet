@@ -76,6 +76,11 @@ pub fn Rehearsal.score(self) -> Seconds {
 
 pub fn Rehearsal.ticks(self) -> Size { @trials[0].ticks }
 
+// The axes that the head has turned about.
+pub fn Rehearsal.axes(self) -> List<Axis> {
+  @trials.filter(trial => trial.head_stops_at > 0).map(trial => trial.axis)
+}
+
 // How many more ticks of moves the six hours have room for.
 pub fn Rehearsal.room(self) -> Int { max_ticks - @ticks() }
 

@@ -1,0 +1,59 @@
+// Looks for the ending that quiets a routine soonest.
+import ./ending { CounterTurn, Ending, ticks_per_hundredth }
+import ./rehearsal { Rehearsal }
+import ./report { Seconds, in_ticks }
+import ./routine { Move }
+import ./tuning { Axis }
+import ./words { Pace }
+
+data Choice { ending: Ending, score: Seconds }
+
+// The lowest is the best. Ties go to fewer turns, so an ending has to beat adding nothing, then to
+// the smaller count, and then to the slower pace.
+fn Choice.rank(self) -> (Int, Int, Int, Int) {
+  (
+    @score.units,
+    @ending.size,
+    @ending.sum(turn => turn.count),
+    -@ending.sum(turn => ticks_per_hundredth(turn.pace)),
+  )
+}
+
+type Search { start: Rehearsal, best: Choice }
+
+fn Search.new(start: Rehearsal) -> Search {
+  Search { start, best: Choice { ending: [], score: start.score() } }
+}
+
+fn Search.consider(edit self, ending: Ending) {
+  choice = Choice { ending, score: @start.after(ending.map(turn => turn.move())).score() }
+  if choice.rank() < @best.rank() { @best = choice }
+}
+
+// An ending that's any later than this to settle can't tie with the best, even by rounding.
+fn Search.deadline(self) -> Int { in_ticks(@best.score + 0.01) }
+
+// The shortest counter-turn of each pace and direction.
+fn least_turns(axis: Axis) -> List<CounterTurn> {
+  Pace.all.flat_map(pace => [false, true].map(is_positive => {
+    CounterTurn { axis, is_positive, pace, count: 1 }
+  }))
+}
+
+// Scores every single counter-turn whose own loop settles soon enough for it to stand a chance.
+fn Search.try_single_turns(edit self) {
+  for least in @start.axes().flat_map(least_turns) {
+    var next = copy least
+    while @start.lengthened(next, @deadline()) is some(turn) {
+      @consider([turn])
+      next.count = turn.count + 1
+    }
+  }
+}
+
+// Returns no counter-turns if none that it finds would lower the score.
+pub fn best_ending(typed: [Move]) -> Ending {
+  var search = Search(Rehearsal(typed))
+  search.try_single_turns()
+  search.best.ending
+}

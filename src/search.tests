@@ -1,0 +1,77 @@
+import ./ears
+import ./ending { in_words }
+import ./parse { typed_moves, usual_stop }
+import ./samples { Spoken, routine_of }
+
+fn words_for(text: Str) -> Text { in_words(best_ending(typed_moves(text))) }
+
+// What the command would print, in hundredths of a second.
+fn real_score(typed: [Move], ending: [CounterTurn]) -> Int {
+  report.score(ears.tumble(typed + ending.map(turn => turn.move()) + [usual_stop])).units
+}
+
+expect words_for("3 spins") == "1.85 fast pirouettes right"
+expect words_for("3 spins, rest for 30s") == ""
+expect words_for("rest, 0 spins in 2s") == ""
+
+fn turned_axes(typed: [Move]) -> List<Axis> {
+  Axis.all.filter(axis => routine.head_speeds(typed, axis).any(speed => speed != 0))
+}
+
+// The slow model: it scores every single counter-turn that doesn't itself outlast `score`. They're
+// in the ticket's order for ties, by count and then from slow to fast.
+fn single_turns(typed: [Move], score: Int) -> List<(CounterTurn, Int)> {
+  start = Rehearsal(typed)
+  most_ticks = 2 * score + 2 - typed.sum(move => move.ticks)
+  var scored = List<(CounterTurn, Int)>()
+  for count in 1..=most_ticks {
+    for pace in [Pace.slow, :normal, :fast] {
+      for axis in turned_axes(typed) {
+        for is_positive in [true, false] {
+          turn = CounterTurn { axis, is_positive, pace, count }
+          if turn.ticks() <= most_ticks {
+            scored.push((turn, start.after([turn.move()]).score().units))
+          }
+        }
+      }
+    }
+  }
+
+  scored
+}
+
+test "no single counter-turn scores lower, and a tie goes to the smaller count and slower pace" {
+  set_time_limit(120s)
+  typed = typed_moves(
+    each(
+      "half a spin",
+      "0.1 slow flips, sudden stop",
+      "0.02 fast cartwheels right",
+      "3 spins, 1.71 spins right",
+      "3 spins, rest for 12s",
+      "3 spins, rest for 15.5s",
+      "flip, rest for 20s, 4 spins in 1s, 3.2 spins right in 0.8s, sudden stop",
+    )
+  )
+
+  ending = best_ending(typed)
+  score = real_score(typed, ending)
+  singles = single_turns(typed, score)
+  expect singles.all(single => single.1 >= score)
+  if ending is [turn] {
+    first = singles.first_where(single => single.1 == score) else panic("its own turn is there")
+    expect (turn.count, turn.pace) == (first.0.count, first.0.pace)
+  }
+}
+
+test "an ending lowers the score, with at most one turn for each axis that was turned" (
+  said: Spoken,
+) {
+  typed = typed_moves(routine_of(said))
+  ending = best_ending(typed)
+  expect ending.is_empty() or real_score(typed, ending) < real_score(typed, [])
+  for axis in Axis.all {
+    expect ending.count(turn => turn.axis == axis)
+      <= if turned_axes(typed).has(axis) { 1 } else { 0 }
+  }
+}
