@@ -40,6 +40,38 @@ fn least_turns(axis: Axis) -> List<CounterTurn> {
   }))
 }
 
+// Tries to settle every loop by the deadline, with at most one counter-turn about each of `axes`.
+// It tries the late loops in each order, and spends as little time on each as it can.
+fn ending_by(start: Rehearsal, axes: [Axis], deadline: Int) -> Ending? {
+  late = Axis.all.filter(axis => not start.settles_by(axis, deadline))
+  if late.is_empty() { return Ending() }
+  if not late.all(axis => axes.has(axis)) { return none }
+  for axis in late {
+    enough = least_turns(axis).filter_map(least => start.lengthened(least, deadline))
+    turn = enough.min_by(each_turn => each_turn.ticks()) else continue
+    others = axes.filter(other => other != axis)
+    if ending_by(start.after([turn.move()]), others, deadline) is some(rest) {
+      return [turn] + rest
+    }
+  }
+
+  none
+}
+
+// Closes in on the earliest deadline that `ending_by` can meet.
+fn Search.try_deadlines(edit self) {
+  var missed = @start.ticks(), met = @deadline()
+  while met - missed > 1 {
+    deadline = (missed + met) / 2
+    if ending_by(@start, @start.axes(), deadline) is some(ending) {
+      @consider(ending)
+      met = deadline
+    } else {
+      missed = deadline
+    }
+  }
+}
+
 // Scores every single counter-turn whose own loop settles soon enough for it to stand a chance.
 fn Search.try_single_turns(edit self) {
   for least in @start.axes().flat_map(least_turns) {
@@ -54,6 +86,9 @@ fn Search.try_single_turns(edit self) {
 // Returns no counter-turns if none that it finds would lower the score.
 pub fn best_ending(typed: [Move]) -> Ending {
   var search = Search(Rehearsal(typed))
+
+  // This goes first, since a good score rules out most single turns without their being scored.
+  search.try_deadlines()
   search.try_single_turns()
   search.best.ending
 }

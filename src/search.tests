@@ -75,3 +75,38 @@ test "an ending lowers the score, with at most one turn for each axis that was t
       <= if turned_axes(typed).has(axis) { 1 } else { 0 }
   }
 }
+
+test "the ticket's routines are finished well enough" {
+  (text, target) = each(
+    ("two cartwheels, a pirouette and a sudden stop", 640),
+    ("2 cartwheels, 2 backflips, 3 fast spins right", 970),
+  )
+
+  typed = typed_moves(text)
+  expect real_score(typed, best_ending(typed)) <= target
+}
+
+fn dizzy_ticks(typed: [Move], ending: [CounterTurn]) -> Int {
+  ear = ears.tumble(typed + ending.map(turn => turn.move()) + [usual_stop]).left
+  ear.settled_at() - ear.head_stops_at()
+}
+
+// 799 ticks could be printed as 4.00 s.
+test "an ending leaves me dizzy for under 4 s" (said: Spoken) {
+  typed = typed_moves(routine_of(said))
+  ending = best_ending(typed)
+  expect ending.is_empty() or dizzy_ticks(typed, ending) < 799
+}
+
+test "so does an ending to the hardest spinning or shaking" {
+  typed = typed_moves(
+    each(
+      "120 spins in 30s",
+      "40 cartwheels in 10s, 12 backflips in 3s, 8 spins in 2s, sudden stop",
+      "1.12 spins in 0.28s, sudden stop, ".repeat(20),
+      "0.46 spins in 0.115s, sudden stop, 0.46 spins right in 0.115s, sudden stop, ".repeat(20),
+    )
+  )
+
+  expect dizzy_ticks(typed, best_ending(typed)) < 799
+}
