@@ -1,5 +1,5 @@
 // Looks for the ending that quiets a routine soonest.
-import ./ending { CounterTurn, Ending, ticks_per_hundredth }
+import ./ending { Count, CounterTurn, Ending, ticks_per_hundredth }
 import ./rehearsal { Rehearsal }
 import ./report { Seconds, in_ticks }
 import ./routine { Move }
@@ -26,6 +26,7 @@ fn Search.new(start: Rehearsal) -> Search {
 }
 
 fn Search.consider(edit self, ending: Ending) {
+  if ending.sum(turn => turn.ticks()) > @start.room() { return }
   choice = Choice { ending, score: @start.after(ending.map(turn => turn.move())).score() }
   if choice.rank() < @best.rank() { @best = choice }
 }
@@ -83,6 +84,25 @@ fn Search.try_single_turns(edit self) {
   }
 }
 
+// Every ending whose counts are each within 0.01 of these. A turn whose count falls to 0 is
+// dropped.
+fn neighbors(ending: [CounterTurn]) -> List<Ending> {
+  turn = ending.last() else return [Ending()]
+  neighbors(ending[..ending.size - 1]).flat_map(before => [-1, 0, 1].map(change => {
+    count = Count.of(turn.count + change) else return before
+    before + [CounterTurn { ..turn, count }]
+  }))
+}
+
+// Each turn changes how the one before it eases out, which `ending_by` doesn't plan for.
+fn Search.nudge_counts(edit self) {
+  loop {
+    before = copy @best.ending
+    for ending in neighbors(before) { @consider(ending) }
+    if @best.ending == before { return }
+  }
+}
+
 // Returns no counter-turns if none that it finds would lower the score.
 pub fn best_ending(typed: [Move]) -> Ending {
   var search = Search(Rehearsal(typed))
@@ -90,5 +110,6 @@ pub fn best_ending(typed: [Move]) -> Ending {
   // This goes first, since a good score rules out most single turns without their being scored.
   search.try_deadlines()
   search.try_single_turns()
+  search.nudge_counts()
   search.best.ending
 }

@@ -110,3 +110,16 @@ test "so does an ending to the hardest spinning or shaking" {
 
   expect dizzy_ticks(typed, best_ending(typed)) < 799
 }
+
+test "changing one count by 0.01 doesn't lower the score" (said: Spoken) {
+  typed = typed_moves(routine_of(said))
+  ending = best_ending(typed)
+  score = real_score(typed, ending)
+  for at, turn in ending {
+    for count in [turn.count - 1, turn.count + 1] {
+      var changed = copy ending
+      if count == 0 { _ = changed.remove(at) } else { changed[at].count = count }
+      expect real_score(typed, changed) >= score
+    }
+  }
+}
