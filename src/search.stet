@@ -27,7 +27,9 @@ fn Search.new(start: Rehearsal) -> Search {
 
 fn Search.consider(edit self, ending: Ending) {
   if ending.sum(turn => turn.ticks()) > @start.room() { return }
-  choice = Choice { ending, score: @start.after(ending.map(turn => turn.move())).score() }
+  finished = @start.after(ending.map(turn => turn.move()))
+  if not Axis.all.all(axis => finished.settles_by(axis, @deadline())) { return }
+  choice = Choice { ending, score: finished.score() }
   if choice.rank() < @best.rank() { @best = choice }
 }
 
@@ -41,30 +43,27 @@ fn least_turns(axis: Axis) -> List<CounterTurn> {
   }))
 }
 
-// Tries to settle every loop by the deadline, with at most one counter-turn about each of `axes`.
-// It tries the late loops in each order, and spends as little time on each as it can.
-fn ending_by(start: Rehearsal, axes: [Axis], deadline: Int) -> Ending? {
-  late = Axis.all.filter(axis => not start.settles_by(axis, deadline))
-  if late.is_empty() { return Ending() }
-  if not late.all(axis => axes.has(axis)) { return none }
-  for axis in late {
-    enough = least_turns(axis).filter_map(least => start.lengthened(least, deadline))
-    turn = enough.min_by(each_turn => each_turn.ticks()) else continue
-    others = axes.filter(other => other != axis)
-    if ending_by(start.after([turn.move()]), others, deadline) is some(rest) {
-      return [turn] + rest
-    }
+// Tries to settle every loop by the deadline. It takes the axes in this order, and spends as little
+// time on each as it can.
+fn ending_by(start: Rehearsal, order: [Axis], deadline: Int) -> Ending? {
+  var ending = Ending(), so_far = start
+  for axis in order {
+    if so_far.settles_by(axis, deadline) { continue }
+    enough = least_turns(axis).filter_map(least => so_far.lengthened(least, deadline))
+    turn = try enough.min_by(each_turn => each_turn.ticks())
+    ending.push(turn)
+    so_far = so_far.after([turn.move()])
   }
 
-  none
+  if order.all(axis => so_far.settles_by(axis, deadline)) { ending } else { none }
 }
 
 // Closes in on the earliest deadline that `ending_by` can meet.
-fn Search.try_deadlines(edit self) {
+fn Search.try_deadlines(edit self, order: [Axis]) {
   var missed = @start.ticks(), met = @deadline()
   while met - missed > 1 {
     deadline = (missed + met) / 2
-    if ending_by(@start, @start.axes(), deadline) is some(ending) {
+    if ending_by(@start, order, deadline) is some(ending) {
       @consider(ending)
       met = deadline
     } else {
@@ -98,18 +97,40 @@ fn neighbors(ending: [CounterTurn]) -> List<Ending> {
 fn Search.nudge_counts(edit self) {
   loop {
     before = copy @best.ending
-    for ending in neighbors(before) { @consider(ending) }
+
+    // A brief turn about a spare axis can help too, by drawing out the stop.
+    spare = @start.axes().filter(axis => before.all(turn => turn.axis != axis))
+    for is_positive in [false, true] {
+      var padded = copy before
+      for axis in spare {
+        padded.push(CounterTurn { axis, is_positive, pace: :fast, count: 1 })
+      }
+
+      for ending in neighbors(padded) { @consider(ending) }
+    }
+
     if @best.ending == before { return }
   }
 }
 
+fn orders(axes: [Axis]) -> List<List<Axis>> {
+  if axes.is_empty() { return [List<Axis>()] }
+  axes.flat_map(last => orders(axes.filter(axis => axis != last)).map(before => before + [last]))
+}
+
 // Returns no counter-turns if none that it finds would lower the score.
 pub fn best_ending(typed: [Move]) -> Ending {
-  var search = Search(Rehearsal(typed))
+  start = Rehearsal(typed)
+  var search = Search(start)
+  for order in orders(start.axes()) {
+    // Each order is nudged by itself, since the best one beforehand often isn't the best after.
+    var in_order = Search(start)
+    in_order.try_deadlines(order)
+    in_order.nudge_counts()
+    search.consider(in_order.best.ending)
+  }
 
-  // This goes first, since a good score rules out most single turns without their being scored.
-  search.try_deadlines()
+  // This goes last, since a good score rules out most single turns without their being scored.
   search.try_single_turns()
-  search.nudge_counts()
   search.best.ending
 }

@@ -1,6 +1,6 @@
 import ./ears
 import ./ending { in_words }
-import ./parse { typed_moves, usual_stop }
+import ./parse { max_ticks, typed_moves, usual_stop }
 import ./samples { Spoken, routine_of }
 
 fn words_for(text: Str) -> Text { in_words(best_ending(typed_moves(text))) }
@@ -122,4 +122,28 @@ test "changing one count by 0.01 doesn't lower the score" (said: Spoken) {
       expect real_score(typed, changed) >= score
     }
   }
+}
+
+// Puts so long a rest before these moves that the six hours have just this many ticks left.
+fn with_room(typed: [Move], room: Size) -> List<Move> {
+  [Move { ..usual_stop, ticks: max_ticks - room - typed.sum(move => move.ticks) }] + typed
+}
+
+test "an ending uses what's left of the six hours, and no more" {
+  (room, words) =
+    each((0, ""), (1, "0.01 fast pirouettes right"), (100, "1.00 fast pirouettes right"))
+  expect in_words(best_ending(with_room(typed_moves("3 spins, stop"), room))) == words
+}
+
+// The first needs an order that looks worse until it's nudged, and the second a spare axis.
+test "I'm dizzy for under 4 s where the six hours barely leave room for it" {
+  (text, room) = each(
+    ("0.84 fast flips, 0.53652 cartwheels right in 0.53s", 99),
+    ("0.50404 backflips in 0.18s, 0.21808 backflips in 0.1s, 0.11 cartwheels", 58),
+  )
+
+  typed = typed_moves(text)
+  ending = best_ending(with_room(typed, room))
+  expect ending.sum(turn => turn.ticks()) <= room
+  expect dizzy_ticks(typed, ending) < 799
 }
