@@ -32,6 +32,11 @@ pub fn CounterTurn.move(self) -> Move {
   }
 }
 
+// Returns the same counter-turns, each going the other way.
+pub fn reversed(ending: [CounterTurn]) -> Ending {
+  ending.map(turn => CounterTurn { ..turn, is_positive: not turn.is_positive })
+}
+
 fn CounterTurn.words(self) -> Text {
   pace = if @pace == :normal { "" } else { "{@pace.name} " }
   "{@count / 100}.{(@count % 100).zero_pad(2)} {pace}{@axis.name}s {direction(@axis, @is_positive)}"

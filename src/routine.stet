@@ -14,6 +14,8 @@ pub data Move {
   ease_ticks: EaseTicks,  // How long the head takes to get from its last speed to this move's.
 }
 
+pub fn Move.turn_speed(self) -> Speed { @turn?.speed else 0 }
+
 pub fn Move.speed(self, axis: Axis) -> Speed {
   if @turn is some(turn) and turn.axis == axis { turn.speed } else { 0 }
 }

@@ -1,5 +1,5 @@
 // Looks for the ending that quiets a routine soonest.
-import ./ending { Count, CounterTurn, Ending, ticks_per_hundredth }
+import ./ending { Count, CounterTurn, Ending, reversed, ticks_per_hundredth }
 import ./rehearsal { Rehearsal }
 import ./report { Seconds, in_ticks }
 import ./routine { Move }
@@ -118,8 +118,7 @@ fn orders(axes: [Axis]) -> List<List<Axis>> {
   axes.flat_map(last => orders(axes.filter(axis => axis != last)).map(before => before + [last]))
 }
 
-// Returns no counter-turns if none that it finds would lower the score.
-pub fn best_ending(typed: [Move]) -> Ending {
+fn search_after(typed: [Move]) -> Ending {
   start = Rehearsal(typed)
   var search = Search(start)
   for order in orders(start.axes()) {
@@ -133,4 +132,17 @@ pub fn best_ending(typed: [Move]) -> Ending {
   // This goes last, since a good score rules out most single turns without their being scored.
   search.try_single_turns()
   search.best.ending
+}
+
+// Returns no counter-turns if none that it finds would lower the score.
+pub fn best_ending(typed: [Move]) -> Ending {
+  first = typed.first_where(move => move.turn_speed() != 0) else return []
+
+  // The search favors one direction in a tie. So of a routine and its mirror image, it only ever
+  // sees the one that begins to the left or forward.
+  if first.turn_speed() > 0 {
+    search_after(typed)
+  } else {
+    reversed(search_after(routine.mirrored(typed)))
+  }
 }

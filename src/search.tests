@@ -1,7 +1,7 @@
 import ./ears
 import ./ending { in_words }
 import ./parse { max_ticks, typed_moves, usual_stop }
-import ./samples { Spoken, routine_of }
+import ./samples { Said, Spoken, routine_of }
 
 fn words_for(text: Str) -> Text { in_words(best_ending(typed_moves(text))) }
 
@@ -146,4 +146,23 @@ test "I'm dizzy for under 4 s where the six hours barely leave room for it" {
   ending = best_ending(with_room(typed, room))
   expect ending.sum(turn => turn.ticks()) <= room
   expect dizzy_ticks(typed, ending) < 799
+}
+
+test "writing every turn the other way gives the same counter-turns the other way" (said: Spoken) {
+  other_way: Spoken = said.map(move => match move {
+    :turn(axis, tenths, ticks) => Said.turn(axis, -tenths, ticks)
+    else => move
+  })
+
+  ending = best_ending(typed_moves(routine_of(said)))
+  opposite = best_ending(typed_moves(routine_of(other_way)))
+  expect opposite.map(turn => turn.move()) == routine.mirrored(ending.map(turn => turn.move()))
+}
+
+// The cartwheel's loop is at rest long before the end, so either direction does as well.
+test "so it does when both directions tie" {
+  ending = best_ending(typed_moves("cartwheel, rest for 20s, 7 slow spins"))
+  expect ending.any(turn => turn.axis == :cartwheel)
+  expect best_ending(typed_moves("cartwheel right, rest for 20s, 7 slow spins right"))
+    == reversed(ending)
 }
