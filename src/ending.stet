@@ -32,6 +32,8 @@ pub fn CounterTurn.move(self) -> Move {
   }
 }
 
+pub fn moves_of(ending: [CounterTurn]) -> List<Move> { ending.map(turn => turn.move()) }
+
 // Returns the same counter-turns, each going the other way.
 pub fn reversed(ending: [CounterTurn]) -> Ending {
   ending.map(turn => CounterTurn { ..turn, is_positive: not turn.is_positive })

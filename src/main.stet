@@ -2,6 +2,7 @@
 import cli
 import io
 import system
+import ./coach { advise }
 import ./ears
 import ./gurgle { Gurgle, Percent }
 import ./parse { Mistake, parse }
@@ -19,6 +20,7 @@ data Options {
   chord: Chord = :major,  // the chord that the loops sing
   gurgle: Percent = 50,   // how much the stirred fluid bubbles, from 0 to 100
   seed: Int = 1,          // chooses the bubbles
+  coach: Bool,            // finish the routine with counter-turns that quiet it sooner
 }
 
 Options is cli.Cli {
@@ -37,14 +39,23 @@ fn main() -> u8 {
       tuning == Tuning { root: options.root, chord: options.chord }
         and gurgle == Gurgle { percent: options.gurgle, seed: options.seed }
         and any parse(text) returned moves {
-          text == options.words.join(" ")
+          text
+              == if options.coach {
+                advise(options.words.join(" ")).finished
+              } else {
+                options.words.join(" ")
+              }
             and tumbled == ears.tumble(if options.mirror { routine.mirrored(moves) } else { moves })
         }
     }
   }
 
   options = cli.read<Options>("dizzy") catch e { return cli.report(e) }
-  moves = parse(options.words.join(" ")) catch mistake {
+  typed = options.words.join(" ")
+  (advice, moves) = {
+    advised = if options.coach { advise(typed) } else { none }
+    (advised, parse(advised?.finished else typed))
+  } catch mistake {
     return io.report(2, "dizzy: {system.unquoted_line(explain(mistake))}")
   }
 
@@ -58,5 +69,9 @@ fn main() -> u8 {
 
   // The score mustn't end up in a WAV that's printed.
   io.print_error(report(tumbled))
+  if advice is some(given) and tumbled.left.head_stops_at() > 0 {
+    io.print_error(given.coach_line())
+  }
+
   0
 }

@@ -121,3 +121,66 @@ test "a failed save is reported, and there's no score" with scenarios {
     }
   })
 }
+
+test "the coach's line follows the finished routine's five" with scenarios {
+  with_tool(() => {
+    expect run_command("3 spins --coach") == CommandResult {
+      stderr: """
+        You stop after 4.17 s, and are dizzy for 2.38 s more.
+          cartwheel   undisturbed
+          somersault  undisturbed
+          pirouette   swirling left at 0.01 turns a second, settles in 2.38 s
+        Score: all quiet 6.55 s after the start.
+        Coach: added "1.85 fast pirouettes right", down from 19.10 s.
+
+        """,
+    }
+  })
+}
+
+test "typing the coach's words gives its file and its five lines" with scenarios {
+  (routine, options, said) = each(
+    ("a fast double backflip", "--mirror", "4.59"),
+    ("3 spins, 3 spins right", "--chord minor --seed 7", "9.15"),
+    ("3 spins, rest for 12s", "", "17.23"),
+    ("two cartwheels, a pirouette and a sudden stop", "", "down from 16.94 s"),
+  )
+
+  with_tool(() => {
+    coached = run_command("{routine} --coach {options} -o coached.wav")
+    expect coached.exit_code == 0 and coached.stdout == "" and coached.stderr.contains(said)
+    lines = coached.stderr.lines()
+    expect lines.size == 6
+
+    words = lines[5].split('"').get(1) else panic("the coach added nothing")
+    expect run_command("{routine}, {words} {options}").stderr.lines() == lines[..5]
+    expect read_file_bytes("coached.wav") == read_file_bytes("dizzy.wav")
+  })
+}
+
+test "no option changes the coach's words" with scenarios {
+  options = each("--mirror", "--root 55 --chord fifths --gurgle 100 --seed 9")
+  with_tool(() => {
+    plain = run_command("half a spin --coach").stderr.lines()[5]
+    expect plain.contains("pirouettes right")
+    expect run_command("half a spin --coach {options}").stderr.lines()[5] == plain
+  })
+}
+
+test "a coach with nothing to add says so, and changes nothing else" with scenarios {
+  with_tool(() => {
+    mine = run_command("3 spins, rest for 30s").stderr
+    expect run_command("3 spins, rest for 30s --coach -o coached.wav")
+      == CommandResult { stderr: mine + "Coach: nothing to add.\n" }
+    expect read_file_bytes("coached.wav") == read_file_bytes("dizzy.wav")
+  })
+}
+
+test "there's no sixth line for a motionless head, a bad routine or a failed save" with scenarios {
+  command = each("rest", "0 spins in 1s", "somersault left", "", "0.1 spins -o missing/out.wav")
+  with_tool(() => {
+    plain = run_command(command)
+    expect plain.stderr.lines().size == 1
+    expect run_command("{command} --coach") == plain
+  })
+}

@@ -1,5 +1,5 @@
 // Looks for the ending that quiets a routine soonest.
-import ./ending { Count, CounterTurn, Ending, reversed, ticks_per_hundredth }
+import ./ending { Count, CounterTurn, Ending, moves_of, reversed, ticks_per_hundredth }
 import ./rehearsal { Rehearsal }
 import ./report { Seconds, in_ticks }
 import ./routine { Move }
@@ -27,7 +27,7 @@ fn Search.new(start: Rehearsal) -> Search {
 
 fn Search.consider(edit self, ending: Ending) {
   if ending.sum(turn => turn.ticks()) > @start.room() { return }
-  finished = @start.after(ending.map(turn => turn.move()))
+  finished = @start.after(moves_of(ending))
   if not Axis.all.all(axis => finished.settles_by(axis, @deadline())) { return }
   choice = Choice { ending, score: finished.score() }
   if choice.rank() < @best.rank() { @best = choice }
@@ -118,7 +118,10 @@ fn orders(axes: [Axis]) -> List<List<Axis>> {
   axes.flat_map(last => orders(axes.filter(axis => axis != last)).map(before => before + [last]))
 }
 
-fn search_after(typed: [Move]) -> Ending {
+// An ending, and the routine's scores with it and without it.
+pub data Plan { ending: Ending, score: Seconds, own_score: Seconds }
+
+fn search_after(typed: [Move]) -> Plan {
   start = Rehearsal(typed)
   var search = Search(start)
   for order in orders(start.axes()) {
@@ -131,18 +134,18 @@ fn search_after(typed: [Move]) -> Ending {
 
   // This goes last, since a good score rules out most single turns without their being scored.
   search.try_single_turns()
-  search.best.ending
+  Plan { ending: search.best.ending, score: search.best.score, own_score: start.score() }
 }
 
-// Returns no counter-turns if none that it finds would lower the score.
-pub fn best_ending(typed: [Move]) -> Ending {
-  first = typed.first_where(move => move.turn_speed() != 0) else return []
-
+// Has no counter-turns if none that it finds would lower the score.
+pub fn best_plan(typed: [Move]) -> Plan {
   // The search favors one direction in a tie. So of a routine and its mirror image, it only ever
   // sees the one that begins to the left or forward.
-  if first.turn_speed() > 0 {
-    search_after(typed)
-  } else {
-    reversed(search_after(routine.mirrored(typed)))
-  }
+  if not begins_negative(typed) { return search_after(typed) }
+  plan = search_after(routine.mirrored(typed))
+  Plan { ..plan, ending: reversed(plan.ending) }
+}
+
+fn begins_negative(moves: [Move]) -> Bool {
+  moves.first_where(move => move.turn_speed() != 0) is some(first) and first.turn_speed() < 0
 }

@@ -3,11 +3,13 @@ import ./ending { in_words }
 import ./parse { max_ticks, typed_moves, usual_stop }
 import ./samples { Said, Spoken, routine_of }
 
+fn best_ending(typed: [Move]) -> Ending { best_plan(typed).ending }
+
 fn words_for(text: Str) -> Text { in_words(best_ending(typed_moves(text))) }
 
 // What the command would print, in hundredths of a second.
 fn real_score(typed: [Move], ending: [CounterTurn]) -> Int {
-  report.score(ears.tumble(typed + ending.map(turn => turn.move()) + [usual_stop])).units
+  report.score(ears.tumble(typed + moves_of(ending) + [usual_stop])).units
 }
 
 expect words_for("3 spins") == "1.85 fast pirouettes right"
@@ -87,7 +89,7 @@ test "the ticket's routines are finished well enough" {
 }
 
 fn dizzy_ticks(typed: [Move], ending: [CounterTurn]) -> Int {
-  ear = ears.tumble(typed + ending.map(turn => turn.move()) + [usual_stop]).left
+  ear = ears.tumble(typed + moves_of(ending) + [usual_stop]).left
   ear.settled_at() - ear.head_stops_at()
 }
 
@@ -156,7 +158,7 @@ test "writing every turn the other way gives the same counter-turns the other wa
 
   ending = best_ending(typed_moves(routine_of(said)))
   opposite = best_ending(typed_moves(routine_of(other_way)))
-  expect opposite.map(turn => turn.move()) == routine.mirrored(ending.map(turn => turn.move()))
+  expect moves_of(opposite) == routine.mirrored(moves_of(ending))
 }
 
 // The cartwheel's loop is at rest long before the end, so either direction does as well.
