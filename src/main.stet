@@ -21,7 +21,8 @@ data Options {
   gurgle: Percent = 50,   // how much the stirred fluid bubbles, from 0 to 100
   seed: Int = 1,          // chooses the bubbles
   coach: Bool,            // finish the routine with counter-turns that quiet it sooner
-}
+  par: Bool,              // tell the score that --coach would get, but not how
+} where not (coach and par), "--coach and --par can't be used together"
 
 Options is cli.Cli {
   words as "ROUTINE", out as "-o --out FILE", root as "--root HZ", chord as "--chord"
@@ -53,8 +54,8 @@ fn main() -> u8 {
   options = cli.read<Options>("dizzy") catch e { return cli.report(e) }
   typed = options.words.join(" ")
   (advice, moves) = {
-    advised = if options.coach { advise(typed) } else { none }
-    (advised, parse(advised?.finished else typed))
+    advised = if options.coach or options.par { advise(typed) } else { none }
+    (advised, parse(if options.coach and advised is some(given) { given.finished } else { typed }))
   } catch mistake {
     return io.report(2, "dizzy: {system.unquoted_line(explain(mistake))}")
   }
@@ -70,7 +71,7 @@ fn main() -> u8 {
   // The score mustn't end up in a WAV that's printed.
   io.print_error(report(tumbled))
   if advice is some(given) and tumbled.left.head_stops_at() > 0 {
-    io.print_error(given.coach_line())
+    io.print_error(if options.coach { given.coach_line() } else { given.par_line() })
   }
 
   0

@@ -178,9 +178,39 @@ test "a coach with nothing to add says so, and changes nothing else" with scenar
 
 test "there's no sixth line for a motionless head, a bad routine or a failed save" with scenarios {
   command = each("rest", "0 spins in 1s", "somersault left", "", "0.1 spins -o missing/out.wav")
+  option = each("--coach", "--par")
   with_tool(() => {
     plain = run_command(command)
     expect plain.stderr.lines().size == 1
-    expect run_command("{command} --coach") == plain
+    expect run_command("{command} {option}") == plain
+  })
+}
+
+test "par follows my own five lines and file, and is the coach's score" with scenarios {
+  (command, par) = each(
+    ("3 spins", "6.55"),
+    ("keep spinning for 25 seconds, then stop suddenly", "29.23"),
+    ("a fast double backflip --mirror", "4.59"),
+    ("3 spins, rest for 30s", "19.10"),
+  )
+
+  with_tool(() => {
+    mine = run_command(command).stderr
+    expect run_command("{command} --par -o par.wav")
+      == CommandResult { stderr: mine + "Par: {par} s.\n" }
+    expect read_file_bytes("par.wav") == read_file_bytes("dizzy.wav")
+    expect run_command("{command} --coach").stderr.contains("Score: all quiet {par} s")
+  })
+}
+
+test "--coach with --par is refused, and nothing is saved" with scenarios {
+  routine = each("3 spins", "rest")
+  with_tool(() => {
+    expect run_command("{routine} --coach --par") == CommandResult {
+      exit_code: 2,
+      stderr: "dizzy: --coach and --par can't be used together (see --help)\n",
+    }
+
+    expect read_file_bytes("dizzy.wav") is none
   })
 }
