@@ -1,13 +1,13 @@
 // The counter-turns that the coach may finish a routine with, as moves and as words.
 import ./fluid { ticks_per_second, turn_per_second }
-import ./parse { usual_stop }
+import ./parse { max_ticks, usual_stop }
 import ./report { direction }
 import ./routine { Move, Turn }
 import ./tuning { Axis }
 import ./words { Pace }
 
-// In hundredths of a turn.
-pub type Count = Int where it >= 1
+// In hundredths of a turn. Each takes at least a tick, so six hours hold no more than this.
+pub type Count = Int where 1 <= it <= max_ticks
 
 // Left and forward are positive.
 pub data CounterTurn { axis: Axis, is_positive: Bool, pace: Pace, count: Count }
@@ -46,3 +46,8 @@ fn CounterTurn.words(self) -> Text {
 
 // Returns an ending as it would be typed.
 pub fn in_words(ending: [CounterTurn]) -> Text { ending.map(turn => turn.words()).join(", ") }
+
+// So the ears swap, by `mirroring_swaps_the_ears`.
+pub proof fn reversing_mirrors_the_moves(ending: [CounterTurn]) {
+  claim moves_of(reversed(ending)) == routine.mirrored(moves_of(ending))
+}

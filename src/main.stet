@@ -34,7 +34,8 @@ fn explain(mistake: Mistake) -> Text {
 }
 
 fn main() -> u8 {
-  // The sound is of the routine and the options that were asked for.
+  // The sound is of the routine and the options that were asked for. The coach's routine is read
+  // from its words, just as a typed one is.
   claim before song.write(tumbled, tuning, gurgle, _) {
     any cli.read<Options>(_, _, _, _, _) returned options {
       tuning == Tuning { root: options.root, chord: options.chord }

@@ -149,3 +149,17 @@ pub fn best_plan(typed: [Move]) -> Plan {
 fn begins_negative(moves: [Move]) -> Bool {
   moves.first_where(move => move.turn_speed() != 0) is some(first) and first.turn_speed() < 0
 }
+
+// Writing every turn the other way gives the same counter-turns the other way.
+pub proof fn mirroring_reverses_the_ending(typed: [Move]) {
+  require any move in typed { move.turn_speed() != 0 }
+
+  claim if best_plan(typed) returns plan {
+    if best_plan(routine.mirrored(typed)) returns opposite {
+      opposite.ending == reversed(plan.ending)
+    }
+  }
+
+  prove routine.mirrored(routine.mirrored(typed)) == typed
+  prove begins_negative(routine.mirrored(typed)) != begins_negative(typed)
+}
