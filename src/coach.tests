@@ -1,8 +1,6 @@
-import ./ears
-import ./parse { parse }
 import ./samples { Spoken, routine_of }
 
-fn score_of(routine: Str) -> Seconds { report.score(ears.tumble(parse(routine))) }
+fn score_of(text: Str) -> Seconds { score(tumble(parse(text))) }
 
 test "par is the finished routine's score, and beats mine if there's an ending" (said: Spoken) {
   mine = routine_of(said)

@@ -115,14 +115,14 @@ pub fn Loop.may_settle_in(self, ticks: Int, stop_ticks: Size) -> Bool {
 }
 
 // The fluid at any tick, as the head turns at these speeds and then keeps still forever.
-spec fn fluid_at(speeds: [Speed], tick: Int) -> Loop {
+pub spec fn fluid_at(speeds: [Speed], tick: Int) -> Loop {
   if tick <= 0 { return Loop {} }
   fluid_at(speeds, tick - 1).after(if tick <= speeds.size { speeds[tick - 1] } else { 0 })
 }
 
 pub spec fn flow_at(speeds: [Speed], tick: Int) -> Int { fluid_at(speeds, tick).flow() }
 
-proof fn stays_at_rest(speeds: [Speed], from: Int, tick: Int) {
+pub proof fn stays_at_rest(speeds: [Speed], from: Int, tick: Int) {
   require speeds.size <= from <= tick, fluid_at(speeds, from) == Loop {}
 
   claim fluid_at(speeds, tick) == Loop {}
@@ -149,6 +149,14 @@ pub proof fn keeping_still_longer_changes_nothing(speeds: [Speed], longer: [Spee
   if tick > 0 {
     keeping_still_longer_changes_nothing(speeds, longer, tick - 1)
   }
+}
+
+pub proof fn later_turns_change_nothing(speeds: [Speed], longer: [Speed], tick: Int) {
+  require tick <= speeds.size <= longer.size, every i in 0..speeds.size { longer[i] == speeds[i] }
+
+  claim fluid_at(longer, tick) == fluid_at(speeds, tick)
+
+  if tick > 0 { later_turns_change_nothing(speeds, longer, tick - 1) }
 }
 
 spec fn are_opposite(a: Loop, b: Loop) -> Bool {

@@ -209,13 +209,17 @@ pub fn parse(text: Str) -> List<Move> {
   // The routine ends with one, so its end is no sudden change of speed either.
   claim if succeeds { result.last() is some(end) and end.turn is none }
 
-  var moves = typed_moves(text)
-  if moves.last()?.turn is not none { moves.push(usual_stop) }
-  moves
+  with_stop(typed_moves(text))
+}
+
+pub fn with_stop(typed: [Move]) -> List<Move> {
+  if typed.last()?.turn is none { typed } else { typed + [usual_stop] }
 }
 
 // Returns just the moves that were typed, so the head may still be turning after the last.
 pub fn typed_moves(text: Str) -> List<Move> {
+  claim if succeeds { not result.is_empty() and routine.stops_are_whole(result) }
+
   tokens = words.tokens(text) catch e { fail Mistake { problem: :unknown_word, text: e.text } }
   var moves = List<Move>(), ticks = 0
   for said in tokens.split_where(token => token.word == :separator) {

@@ -1,4 +1,3 @@
-import ./ears
 import ./parse { parse, typed_moves }
 import ./samples { ShortMove, Spoken, moves_of, routine_of }
 import ./words { Pace }

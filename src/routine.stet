@@ -44,7 +44,7 @@ pub spec fn speed_at(moves: [Move], axis: Axis, tick: Int) -> Speed {
   if 0 <= tick < speeds_of(moves, axis).size { speeds_of(moves, axis)[tick] } else { 0 }
 }
 
-spec fn eased(from: Speed, move: Move, axis: Axis, tick: Int) -> Speed {
+pub spec fn eased(from: Speed, move: Move, axis: Axis, tick: Int) -> Speed {
   if not 0 <= tick < move.ease_ticks { return move.speed(axis) }
   from + (move.speed(axis) - from) * (tick + 1) / move.ease_ticks
 }

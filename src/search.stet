@@ -1,6 +1,9 @@
 // Looks for the ending that quiets a routine soonest.
-import ./ending { Count, CounterTurn, Ending, moves_of, reversed, ticks_per_hundredth }
-import ./rehearsal { Rehearsal }
+import ./ending {
+  Count, CounterTurn, Ending, moves_of, reversed, reversing_mirrors_the_moves, ticks_per_hundredth,
+}
+import ./parse { usual_stop }
+import ./rehearsal { Rehearsal, Times, are_times_of }
 import ./report { Seconds, in_ticks }
 import ./routine { Move }
 import ./tuning { Axis }
@@ -118,11 +121,10 @@ fn orders(axes: [Axis]) -> List<List<Axis>> {
   axes.flat_map(last => orders(axes.filter(axis => axis != last)).map(before => before + [last]))
 }
 
-// An ending, and the routine's scores with it and without it.
-pub data Plan { ending: Ending, score: Seconds, own_score: Seconds }
+// An ending, and the routine's times without it and with it.
+pub data Plan { ending: Ending, own: Times, coached: Times }
 
-fn search_after(typed: [Move]) -> Plan {
-  start = Rehearsal(typed)
+fn best_after(start: Rehearsal) -> Ending {
   var search = Search(start)
   for order in orders(start.axes()) {
     // Each order is nudged by itself, since the best one beforehand often isn't the best after.
@@ -134,16 +136,42 @@ fn search_after(typed: [Move]) -> Plan {
 
   // This goes last, since a good score rules out most single turns without their being scored.
   search.try_single_turns()
-  Plan { ending: search.best.ending, score: search.best.score, own_score: start.score() }
+  search.best.ending
+}
+
+fn search_after(typed: [Move]) -> Plan {
+  claim are_times_of(typed + [usual_stop], result.own)
+  claim are_times_of(typed + moves_of(result.ending) + [usual_stop], result.coached)
+
+  start = Rehearsal(typed)
+  ending = best_after(start)
+  Plan { ending, own: start.times(), coached: start.after(moves_of(ending)).times() }
 }
 
 // Has no counter-turns if none that it finds would lower the score.
 pub fn best_plan(typed: [Move]) -> Plan {
+  claim are_times_of(typed + [usual_stop], result.own)
+  claim are_times_of(typed + moves_of(result.ending) + [usual_stop], result.coached)
+
   // The search favors one direction in a tie. So of a routine and its mirror image, it only ever
   // sees the one that begins to the left or forward.
   if not begins_negative(typed) { return search_after(typed) }
-  plan = search_after(routine.mirrored(typed))
-  Plan { ..plan, ending: reversed(plan.ending) }
+  reflection = routine.mirrored(typed)
+  plan = search_after(reflection)
+  ending = reversed(plan.ending)
+
+  proof reversing_mirrors_the_moves(plan.ending)
+  proof rehearsal.mirroring_keeps_true_times(
+    reflection + [usual_stop],
+    typed + [usual_stop],
+    plan.own,
+  )
+  proof rehearsal.mirroring_keeps_true_times(
+    reflection + moves_of(plan.ending) + [usual_stop],
+    typed + moves_of(ending) + [usual_stop],
+    plan.coached,
+  )
+  Plan { ..plan, ending }
 }
 
 fn begins_negative(moves: [Move]) -> Bool {

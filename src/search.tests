@@ -1,6 +1,6 @@
 import ./ears
 import ./ending { in_words }
-import ./parse { max_ticks, typed_moves, usual_stop }
+import ./parse { max_ticks, typed_moves }
 import ./samples { Said, Spoken, routine_of }
 
 fn best_ending(typed: [Move]) -> Ending { best_plan(typed).ending }
