@@ -178,13 +178,13 @@ fn begins_negative(moves: [Move]) -> Bool {
   moves.first_where(move => move.turn_speed() != 0) is some(first) and first.turn_speed() < 0
 }
 
-// Writing every turn the other way gives the same counter-turns the other way.
+// Writing every turn the other way gives the same counter-turns the other way, and the same times.
 pub proof fn mirroring_reverses_the_ending(typed: [Move]) {
   require any move in typed { move.turn_speed() != 0 }
 
   claim if best_plan(typed) returns plan {
     if best_plan(routine.mirrored(typed)) returns opposite {
-      opposite.ending == reversed(plan.ending)
+      opposite == Plan { ..plan, ending: reversed(plan.ending) }
     }
   }
 

@@ -47,6 +47,7 @@ test "no single counter-turn scores lower, and a tie goes to the smaller count a
   typed = typed_moves(
     each(
       "half a spin",
+      "0.42 fast spins",  // 0.32 and 0.33 slow pirouettes tie.
       "0.1 slow flips, sudden stop",
       "0.02 fast cartwheels right",
       "3 spins, 1.71 spins right",
@@ -64,6 +65,17 @@ test "no single counter-turn scores lower, and a tie goes to the smaller count a
     first = singles.first_where(single => single.1 == score) else panic("its own turn is there")
     expect (turn.count, turn.pace) == (first.0.count, first.0.pace)
   }
+}
+
+test "a tie goes to the smaller count before it goes to the slower pace" {
+  ranks = [(5, Pace.slow), (5, Pace.normal), (5, Pace.fast), (6, Pace.slow)].map(
+    ((count, pace)) => {
+      turn = CounterTurn { axis: :pirouette, is_positive: true, pace, count }
+      Choice { ending: [turn], score: 3.00 }.rank()
+    }
+  )
+
+  for i in 1..ranks.size { expect ranks[i - 1] < ranks[i] }
 }
 
 test "an ending lowers the score, with at most one turn for each axis that was turned" (
