@@ -28,6 +28,33 @@ resting after you've stopped for good doesn't. A head that never moves gets no s
 swirling left, turn further right, and don't dawdle. Can you begin with `3 pirouettes`, and get
 under 7 s?
 
+**To know what a good score is,** add `--par`. You get your own sound and score, and a target, with
+no hint of how to reach it:
+
+    $ out/dizzy "3 pirouettes" --par
+    …
+    Score: all quiet 19.10 s after the start.
+    Par: 6.55 s.
+
+**To hear it done,** add `--coach` instead. It finishes your routine, and the sound and the score are
+those of the finished one. Par is always that score.
+
+    $ out/dizzy "two cartwheels, a pirouette and a sudden stop" --coach
+    …
+    Score: all quiet 6.33 s after the start.
+    Coach: added "1.15 fast cartwheels right, 0.62 fast pirouettes right", down from 16.94 s.
+
+Type your routine, a comma, a space and those words to get the same file. They're what you would
+type, so `--mirror` doesn't change them, and reverses them with the rest. If no ending that the coach
+finds lowers your score, it says `Coach: nothing to add.`, and par is your own score.
+
+The ending comes after all that you typed, so a stop or a rest at your end now counts. It has at most
+one counter-turn for each axis that you turned about, in hundredths of a turn, and slow, ordinary or
+fast. The usual stop follows.
+
+**The coach can sometimes be beaten.** It tries every single counter-turn, but not every two or
+three, and you have moves that it lacks. `3 pirouettes` can be finished in 5.61 s, with a better stop.
+
 ## Routines
 Put commas, "and" or "then" between moves. Within a move, the words can come in any order.
 
@@ -61,6 +88,8 @@ word: `seconds`, `minute` and `hour` are always times, so `a spin a minute` spin
 | `--chord NAME` | `major` (the default), `minor`, `fifths` or `seventh` |
 | `--gurgle N` | How much the stirred fluid bubbles, from 0 to 100 (50) |
 | `--seed N` | Chooses the bubbles (1) |
+| `--coach` | Finish the routine with up to three counter-turns, and say what they were |
+| `--par` | Say what `--coach` would score. It can't be used with `--coach` |
 
 ## What's proved, and what's tested
 The proofs hold for every routine, tuning, gurgle and seed. They start from the moves that were
@@ -101,7 +130,17 @@ proofs are in src/promises.stet.
 - The score is within 0.01 s, for rounding, of when the head and all six loops are at rest for good.
 - Neither mirroring a routine nor adding a rest after its last stop changes the score.
 
+**Proved of the coach,** in src/coach.stet and src/search.stet:
+- Its sound is made by reading your routine, a comma and its words, just as if you'd typed them.
+- Par is the score of that finished routine, and the score that it says you came down from is yours.
+- It either lowers your score, or leaves your routine as it was.
+- If every move turns the other way, it finds the same counter-turns the other way, and the same
+  scores. That words such as `right` are read as the other way is only tested.
+
 **Only tested:**
+- How good the coach is, since one that never added anything would satisfy its proofs: that no single
+  counter-turn or change of 0.01 does better, how it breaks ties, that you're dizzy for under 4 s,
+  and that it takes under two seconds. So are which axes it uses, and that it plans within six hours.
 - That nothing clicks, apart from faint ticks. A note's pitch changes in steps, and in a sudden stop
   from top speed those leave ticks about 69 dB below full volume. They lie below the pitches that
   the tests search. The tests look for sound above the music's highest pitch, in generated
@@ -114,8 +153,10 @@ proofs are in src/promises.stet.
 - How the fluid moves after that first pull: the four seconds of lag, that the slosh is heard three
   times a second, that a more sudden stop has a higher peak of it, that no note bends past zero
   hertz, and that it all settles within half a minute.
-- The lines that are printed, including that the last has that score, and agrees with the first.
+- The lines that are printed, including that the fifth has that score, and agrees with the first,
+  and that the sixth has the coach's words and scores.
 - Reading the routine and the options, the rest of the WAV's header, saving the file, and that a
   second run gives the same file.
 
-**Checked on every run:** that the sound fits in a WAV. slow/longest.sh tries the longest routine.
+**Checked on every run:** that the sound fits in a WAV, and that the coach's words are read as the
+moves that it planned. The scripts in slow/ try the longest routines.

@@ -55,6 +55,11 @@ test "README's scores are right, and its challenge can be met" {
   expect report_on("3 pirouettes, 1.9 fast pirouettes right").contains("all quiet 6.58 s")
 }
 
+test "README's way to beat the coach works" {
+  expect report_on("3 pirouettes, 1.8 fast pirouettes right, stop in 0.33s")
+    .contains("quiet 5.61 s")
+}
+
 test "a rest before or between turns counts" {
   expect report_on("rest for 2s, 3 spins").contains("all quiet 21.10 s")
   expect report_on("flip, rest for 30s, 3 spins").contains("all quiet 50.09 s")  // 34.24 + 15.85

@@ -13,6 +13,10 @@ fn real_score(typed: [Move], ending: [CounterTurn]) -> Int {
 }
 
 expect words_for("3 spins") == "1.85 fast pirouettes right"
+
+expect words_for("two cartwheels, a pirouette and a sudden stop")
+  == "1.15 fast cartwheels right, 0.62 fast pirouettes right"
+
 expect words_for("3 spins, rest for 30s") == ""
 expect words_for("rest, 0 spins in 2s") == ""
 
