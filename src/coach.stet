@@ -38,6 +38,8 @@ pub fn advise(text: Str) -> Advice {
   plan = best_plan(typed)
   own_score = plan.own.score()
   par = plan.coached.score()
+
+  // A rehearsal's score is the real one, both here and for the finished routine below.
   proof is_scored_as_typed(typed, plan.own)
   if par >= own_score {
     return Advice { ending: none, finished: text, own_score, par: own_score }

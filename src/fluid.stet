@@ -151,14 +151,6 @@ pub proof fn keeping_still_longer_changes_nothing(speeds: [Speed], longer: [Spee
   }
 }
 
-pub proof fn later_turns_change_nothing(speeds: [Speed], longer: [Speed], tick: Int) {
-  require tick <= speeds.size <= longer.size, every i in 0..speeds.size { longer[i] == speeds[i] }
-
-  claim fluid_at(longer, tick) == fluid_at(speeds, tick)
-
-  if tick > 0 { later_turns_change_nothing(speeds, longer, tick - 1) }
-}
-
 spec fn are_opposite(a: Loop, b: Loop) -> Bool {
   a.head == -b.head and a.swirl == -b.swirl and a.jolt == -b.jolt and a.slosh == -b.slosh
 }

@@ -27,11 +27,6 @@ type Trial {
 fn Trial.step(edit self, head: Speed) {
   claim @axis == old @axis and @speeds == old @speeds + [head]
 
-  spec before = @speeds
-  prove every tick in 0..=@ticks { fluid_at(before + [head], tick) == fluid_at(before, tick) } by {
-    fluid.later_turns_change_nothing(before, before + [head], tick)
-  }
-
   @speeds = proof_only(@speeds + [head])
   @fluid = @fluid.after(head)
   @ticks += 1
@@ -62,14 +57,7 @@ fn Trial.drained(self) -> Trial {
   claim is_stop(@speeds, result.head_stops_at) and is_settling(@speeds, result.settled_at)
 
   var trial = self
-  while trial.fluid != at_rest {
-    invariant trial.ticks >= @ticks
-    invariant every i in 0..trial.ticks {
-      trial.speeds[i] == if i < @ticks { @speeds[i] } else { 0 }
-    }
-
-    trial.step(0)
-  }
+  while trial.fluid != at_rest { trial.step(0) }
 
   prove every tick: Int { flow_at(trial.speeds, tick) == flow_at(@speeds, tick) } by {
     fluid.keeping_still_longer_changes_nothing(@speeds, trial.speeds, tick)
@@ -137,7 +125,6 @@ fn Rehearsal.after_one(self, move: Move) -> Rehearsal {
   claim result.moves == @moves + [move]
 
   trials = [@trials[0].after(move), @trials[1].after(move), @trials[2].after(move)]
-  prove (@moves + [move])[..@moves.size] == @moves
   Rehearsal { trials, moves: proof_only(@moves + [move]) }
 }
 
@@ -145,11 +132,7 @@ pub fn Rehearsal.after(self, moves: [Move]) -> Rehearsal {
   claim result.moves == @moves + moves
 
   var so_far = self
-  for done, move in moves {
-    invariant so_far.moves == @moves + moves[..done]
-
-    so_far = so_far.after_one(move)
-  }
+  for move in moves { so_far = so_far.after_one(move) }
 
   so_far
 }
@@ -257,7 +240,6 @@ pub proof fn a_second_stop_keeps_true_times(moves: [Move], times: Times) {
       flow_at(speeds_of(stopped, axis), tick) == flow_at(speeds_of(moves, axis), tick)
     }
   } by {
-    routine.a_stop_leaves_the_head_still(moves, moves.size - 1, axis)
     fluid.keeping_still_longer_changes_nothing(
       speeds_of(moves, axis),
       speeds_of(stopped, axis),

@@ -160,6 +160,7 @@ pub fn best_plan(typed: [Move]) -> Plan {
   plan = search_after(reflection)
   ending = reversed(plan.ending)
 
+  // Both times were found in the mirror, and neither is changed by coming out of it.
   proof reversing_mirrors_the_moves(plan.ending)
   proof rehearsal.mirroring_keeps_true_times(
     reflection + [usual_stop],
