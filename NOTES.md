@@ -3,9 +3,9 @@
 ## Open questions
 - **Does the usual stop count toward the coach's six hours?** Here it doesn't, just as it doesn't in
   a routine that I type. So the coach may use all of the six hours, and stop 0.25 s after them.
-- **Must the coach find an ending of under 4 s whenever the six hours have room for one?** Its search
-  isn't exhaustive. When the room is only just enough, it can rarely miss: one of 12,805 such trials
-  left 4.04 s of dizziness, where 3.99 s could be had. None missed with room to spare.
+- **Must the coach find an ending of under 4 s whenever the six hours have room for one?** Its
+  search isn't exhaustive. When the room is only just enough, it can rarely miss: one of 12,805 such
+  trials left 4.04 s of dizziness, where 3.99 s could be had. None missed with room to spare.
 
 ## Rules that must always hold
 1. If I keep my head still, the chord is perfectly steady, however much gurgle I ask for.

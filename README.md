@@ -36,8 +36,8 @@ no hint of how to reach it:
     Score: all quiet 19.10 s after the start.
     Par: 6.55 s.
 
-**To hear it done,** add `--coach` instead. It finishes your routine, and the sound and the score are
-those of the finished one. Par is always that score.
+**To hear it done,** add `--coach` instead. It finishes your routine, and the sound and the score
+are those of the finished one. Par is always that score.
 
     $ out/dizzy "two cartwheels, a pirouette and a sudden stop" --coach
     …
@@ -45,15 +45,16 @@ those of the finished one. Par is always that score.
     Coach: added "1.15 fast cartwheels right, 0.62 fast pirouettes right", down from 16.94 s.
 
 Type your routine, a comma, a space and those words to get the same file. They're what you would
-type, so `--mirror` doesn't change them, and reverses them with the rest. If no ending that the coach
-finds lowers your score, it says `Coach: nothing to add.`, and par is your own score.
+type, so `--mirror` doesn't change them, and reverses them with the rest. If no ending that the
+coach finds lowers your score, it says `Coach: nothing to add.`, and par is your own score.
 
-The ending comes after all that you typed, so a stop or a rest at your end now counts. It has at most
-one counter-turn for each axis that you turned about, in hundredths of a turn, and slow, ordinary or
-fast. The usual stop follows.
+The ending comes after all that you typed, so a stop or a rest at your end now counts. It has at
+most one counter-turn for each axis that you turned about, in hundredths of a turn, and slow,
+ordinary or fast. The usual stop follows.
 
 **The coach can sometimes be beaten.** It tries every single counter-turn, but not every two or
-three, and you have moves that it lacks. `3 pirouettes` can be finished in 5.61 s, with a better stop.
+three, and you have moves that it lacks. `3 pirouettes` can be finished in 5.61 s, with a better
+stop.
 
 ## Routines
 Put commas, "and" or "then" between moves. Within a move, the words can come in any order.
@@ -138,9 +139,10 @@ proofs are in src/promises.stet.
   scores. That words such as `right` are read as the other way is only tested.
 
 **Only tested:**
-- How good the coach is, since one that never added anything would satisfy its proofs: that no single
-  counter-turn or change of 0.01 does better, how it breaks ties, that you're dizzy for under 4 s,
-  and that it takes under two seconds. So are which axes it uses, and that it plans within six hours.
+- How good the coach is, since one that never added anything would satisfy its proofs: that no
+  single counter-turn or change of 0.01 does better, how it breaks ties, that you're dizzy for under
+  4 s, and that it takes under two seconds. So are which axes it uses, and that it plans within six
+  hours.
 - That nothing clicks, apart from faint ticks. A note's pitch changes in steps, and in a sudden stop
   from top speed those leave ticks about 69 dB below full volume. They lie below the pitches that
   the tests search. The tests look for sound above the music's highest pitch, in generated
