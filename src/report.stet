@@ -16,8 +16,6 @@ fn seconds(ticks: Size) -> Seconds {
   if rounds_down { lower } else { Seconds.units(ticks.ceil_div(2)) }
 }
 
-pub fn in_ticks(time: Seconds) -> Int { time.units * ticks_per_second / 100 }
-
 // How long the fluid goes on for, once the head has stopped for good.
 fn dizzy_ticks(stop: Int, settled: Int) -> Size { max(settled - stop, 0) }
 
@@ -64,6 +62,8 @@ pub fn report(ears: Ears) -> Text {
 
   text + "\nScore: all quiet {score(ears)} s after the start."
 }
+
+spec fn in_ticks(time: Seconds) -> Int { time.units * ticks_per_second / 100 }
 
 // Nothing moves after the score, but for the fluid in the 0.01 s that rounding may have taken off.
 pub proof fn all_is_quiet_by_the_score(moves: [Move], axis: Axis, tick: Size) {

@@ -2,9 +2,10 @@
 import ./ending {
   Count, CounterTurn, Ending, moves_of, reversed, reversing_mirrors_the_moves, ticks_per_hundredth,
 }
+import ./fluid { ticks_per_second }
 import ./parse { usual_stop }
 import ./rehearsal { Rehearsal, Times, are_times_of }
-import ./report { Seconds, in_ticks }
+import ./report { Seconds }
 import ./routine { Move }
 import ./tuning { Axis }
 import ./words { Pace }
@@ -37,7 +38,7 @@ fn Search.consider(edit self, ending: Ending) {
 }
 
 // An ending that's any later than this to settle can't tie with the best, even by rounding.
-fn Search.deadline(self) -> Int { in_ticks(@best.score + 0.01) }
+fn Search.deadline(self) -> Int { (@best.score.units + 1) * ticks_per_second / 100 }
 
 // The shortest counter-turn of each pace and direction.
 fn least_turns(axis: Axis) -> List<CounterTurn> {
