@@ -1,11 +1,10 @@
 # Notes
 
 ## Open questions
-- **Does the usual stop count toward the coach's six hours?** Here it doesn't, just as it doesn't in
-  a routine that I type. So the coach may use all of the six hours, and stop 0.25 s after them.
-- **Must the coach find an ending of under 4 s whenever the six hours have room for one?** Its
-  search isn't exhaustive. When the room is only just enough, it can rarely miss: one of 12,805 such
-  trials left 4.04 s of dizziness, where 3.99 s could be had. None missed with room to spare.
+- **What should happen at a volume that would clip?** `--volume` goes up to 400, but 16 bits hold
+  the default resting chord only up to 291%, and `3 spins` up to 247%. Rule 6 comes first, so such a
+  run is refused, and says how loud that sound can be. Squashing the peaks would break rule 15, and
+  saving a softer file wouldn't give the percent that I asked for.
 
 ## Rules that must always hold
 1. If I keep my head still, the chord is perfectly steady, however much gurgle I ask for.
@@ -13,7 +12,7 @@
 3. If I keep spinning steadily, the chord heals. When I stop, the notes swing the opposite way.
 4. Mirroring my routine swaps my ears exactly, gurgle and all.
 5. The file doesn't end until the chord has settled.
-6. Nothing clicks or clips in my headphones.
+6. Nothing clicks or clips in my headphones, at any volume.
 7. The same routine, options and seed give me the same file.
 8. Beginning a move with `a second` gives me the same sound and score as beginning it with `a`,
    unless `of` comes next.
@@ -25,6 +24,9 @@
 12. The coach never makes my score worse, and par is always the score that it gets.
 13. If I write every turn the other way, the coach gives the same counter-turns the other way, so my
     ears swap exactly.
+14. Without `--volume`, or with `--volume 100`, I get just what I got before there was a volume, byte
+    for byte.
+15. The volume changes only how loud the sound is, and never its pitches, its timing or its bubbles.
 
 ## Other rules
 - A mirror reverses every turn, somersaults too.
@@ -39,7 +41,8 @@
 - The head takes a quarter of a second to ease into each turn, while it eases out of the one before.
   So a count of turns is nominal, and a sudden stop cuts the last one a little short.
 - No stop is quicker than a sudden one. `stop in 0.005s` takes 0.05 s, since it would click.
-- The ticks of the hardest stop, about 69 dB below full volume, are too faint to count as clicks.
+- The ticks of the hardest stop, about 69 dB below full scale at `--volume 100`, are too faint to
+  count as clicks. They grow and shrink with the rest of the sound.
 - A stop or a rest always brings the head to a halt. After a turn, `rest for 0.1s` takes the 0.25 s
   that stopping does, and `gentle stop for 1s` takes 2 s.
 - A routine that ends with the head moving gets an ordinary stop.
@@ -57,15 +60,22 @@
 - A routine or an option that isn't understood exits with 2 and saves nothing. A failed save exits
   with 1.
 - The coach's choice depends on my moves alone. It adds an ending only if that lowers the printed
-  score, and keeps the finished routine within six hours.
+  score, and keeps the finished routine within six hours. The usual stop doesn't count toward them,
+  just as it doesn't in a routine that I type.
 - I've turned about an axis if my head moved about it, so `0 flips in 2s` gives the coach no
   somersault to use.
 - No single counter-turn scores lower than the coach's ending, and nor does changing one of its
   counts by 0.01. Of endings that tie, it takes the one with fewer counter-turns, then the smaller
   count, and then the slower pace.
 - After the coach's ending I'm dizzy for under 4 s, unless the six hours leave no room for that.
+  It may also miss 4 s when they leave only just enough.
 - `two cartwheels, a pirouette and a sudden stop` is coached to 6.40 s or less, and `2 cartwheels,
   2 backflips, 3 fast spins right` to 9.70 s or less.
 - `--coach` or `--par` adds at most two seconds to a run, however long the routine.
 - The sixth line goes to standard error. There's none if my head never moves, or if the save fails.
   `--coach` and `--par` together exit with 2, and save nothing.
+- The volume is a whole number of percent, from 1 to 400. Each sample is that percent of what it is
+  at 100, to the nearest step. The file's length and format, the score, the coach's ending and par
+  don't depend on it.
+- A volume is too loud just if it would take a sample of that run's sound past 32,767, either way.
+  The run then exits with 2, and neither saves nor prints any sound, or a score.
