@@ -6,6 +6,7 @@ import ./parse { parse }
 import ./routine { Move }
 import ./song
 import ./tuning { Tuning }
+import ./volume { Volume }
 
 pub const second = 48_000
 pub const start = second * 3 / 2  // The frame at which the routine begins.
@@ -16,9 +17,10 @@ pub fn record(
   routine: Str,
   tuning: Tuning = Tuning {},
   gurgle: Gurgle = Gurgle { percent: 0 },
+  volume: Volume = Volume {},
 ) -> Sound {
   var bytes = List<u8>()
-  song.write(ears.tumble(parse(routine)), tuning, gurgle, piece => bytes.extend(piece))
+  song.write(ears.tumble(parse(routine)), tuning, gurgle, volume, piece => bytes.extend(piece))
   expect bytes.le32(40) == u32(bytes.size - 44)
   decode(bytes)
 }
@@ -28,7 +30,7 @@ data Enough {}
 // Records just the first frames of a file, which saves waiting for the fluid to settle.
 pub fn record_until(end: Int, moves: [Move], tuning: Tuning, gurgle: Gurgle) -> Sound {
   var bytes = List<u8>()
-  song.write(ears.tumble(moves), tuning, gurgle, piece => {
+  song.write(ears.tumble(moves), tuning, gurgle, Volume {}, piece => {
     if bytes.size >= 44 + 4 * end { fail Enough {} }
     bytes.extend(piece)
   }) catch Enough(_) {}
@@ -44,6 +46,18 @@ fn decode(bytes: [u8]) -> Sound {
   }
 
   sound
+}
+
+// Whether this is that percent of the other sound, to the nearest step, from start to end.
+pub fn Sound.is_percent_of(self, percent: Int, other: Sound) -> Bool {
+  for (mine, theirs) in [(@left, other.left), (@right, other.right)] {
+    if mine.size != theirs.size { return false }
+    for i, sample in mine {
+      if (100 * sample - percent * theirs[i]).abs() > 50 { return false }
+    }
+  }
+
+  true
 }
 
 pub fn Sound.swapped(self) -> Sound { Sound { left: @right, right: @left } }

@@ -10,6 +10,7 @@ import ./report { report }
 import ./routine
 import ./song
 import ./tuning { Chord, Root, Tuning }
+import ./volume { Volume }
 
 // Makes a WAV of the fluid in your inner ears, as you tumble through a routine.
 data Options {
@@ -36,7 +37,7 @@ fn explain(mistake: Mistake) -> Text {
 fn main() -> u8 {
   // The sound is of the routine and the options that were asked for. The coach's routine is read
   // from its words, just as a typed one is.
-  claim before song.write(tumbled, tuning, gurgle, _) {
+  claim before song.write(tumbled, tuning, gurgle, _, _) {
     any cli.read<Options>(_, _, _, _, _) returned options {
       tuning == Tuning { root: options.root, chord: options.chord }
         and gurgle == Gurgle { percent: options.gurgle, seed: options.seed }
@@ -65,7 +66,7 @@ fn main() -> u8 {
   tuning = Tuning { root: options.root, chord: options.chord }
   gurgle = Gurgle { percent: options.gurgle, seed: options.seed }
   out: Path? = if options.out is some(named) { named.path() } else { "dizzy.wav" }
-  io.save_or_print(out, add => song.write(tumbled, tuning, gurgle, add)) catch e {
+  io.save_or_print(out, add => song.write(tumbled, tuning, gurgle, Volume {}, add)) catch e {
     return io.report(1, "dizzy: {e}")
   }
 

@@ -6,6 +6,7 @@ pub proof fn mirroring_swaps_the_channels(
   moves: [Move],
   tuning: Tuning,
   gurgle: Gurgle,
+  volume: Volume,
   tick: Tick,
   frame: Frame,
 ) {
@@ -14,10 +15,10 @@ pub proof fn mirroring_swaps_the_channels(
   spec plain = ears.tumble(moves)
   spec mirrored = ears.tumble(routine.mirrored(moves))
   claim total_ticks(mirrored) == total_ticks(plain)
-  claim sound_at(mirrored, tuning, gurgle, tick, frame)
+  claim sound_at(mirrored, tuning, gurgle, volume, tick, frame)
     == (
-      sound_at(plain, tuning, gurgle, tick, frame).1,
-      sound_at(plain, tuning, gurgle, tick, frame).0,
+      sound_at(plain, tuning, gurgle, volume, tick, frame).1,
+      sound_at(plain, tuning, gurgle, volume, tick, frame).0,
     )
 
   ears.mirroring_swaps_the_ears(moves)
@@ -33,12 +34,19 @@ spec fn resting_chord(tuning: Tuning, tick: Tick, frame: Frame) -> Level {
 }
 
 // Whether both ears hear the resting chord at this frame, and nothing else.
-spec fn is_resting(ears: Ears, tuning: Tuning, gurgle: Gurgle, tick: Tick, frame: Frame) -> Bool {
+spec fn is_resting(
+  ears: Ears,
+  tuning: Tuning,
+  gurgle: Gurgle,
+  volume: Volume,
+  tick: Tick,
+  frame: Frame,
+) -> Bool {
   require fits_in_a_wav(ears)
 
   level = resting_chord(tuning, tick, frame)
-  sample = heard(level, level, fade_at(total_ticks(ears), tick, frame))
-  sound_at(ears, tuning, gurgle, tick, frame) == (sample, sample)
+  sample = volume.scale(heard(level, level, fade_at(total_ticks(ears), tick, frame)))
+  sound_at(ears, tuning, gurgle, volume, tick, frame) == (sample, sample)
 }
 
 spec fn has_been_still(track: Track, tick: Int) -> Bool {
@@ -84,6 +92,7 @@ pub proof fn a_motionless_head_hears_only_the_resting_chord(
   moves: [Move],
   tuning: Tuning,
   gurgle: Gurgle,
+  volume: Volume,
   tick: Tick,
   frame: Frame,
 ) {
@@ -91,7 +100,7 @@ pub proof fn a_motionless_head_hears_only_the_resting_chord(
   require every move in moves { (move.turn?.speed else 0) == 0 }
 
   spec tumbled = ears.tumble(moves)
-  claim is_resting(tumbled, tuning, gurgle, tick, frame)
+  claim is_resting(tumbled, tuning, gurgle, volume, tick, frame)
 
   a_still_ear_rests(tumbled.left, tuning, gurgle, tick, frame)
   a_still_ear_rests(tumbled.right, tuning, gurgle, tick, frame)
@@ -125,6 +134,7 @@ pub proof fn every_file_begins_and_ends_at_rest(
   moves: [Move],
   tuning: Tuning,
   gurgle: Gurgle,
+  volume: Volume,
   tick: Tick,
   frame: Frame,
 ) {
@@ -133,7 +143,7 @@ pub proof fn every_file_begins_and_ends_at_rest(
   spec tumbled = ears.tumble(moves)
   spec elapsed = margin_ticks + tick
   claim if elapsed < 300 or elapsed >= total_ticks(tumbled) - 275 {
-    is_resting(tumbled, tuning, gurgle, tick, frame)
+    is_resting(tumbled, tuning, gurgle, volume, tick, frame)
   }
 
   if elapsed < 300 or elapsed >= total_ticks(tumbled) - 275 {
@@ -180,6 +190,7 @@ pub proof fn every_file_begins_and_ends_in_silence(
   ears: Ears,
   tuning: Tuning,
   gurgle: Gurgle,
+  volume: Volume,
   tick: Tick,
   frame: Frame,
 ) {
@@ -187,7 +198,7 @@ pub proof fn every_file_begins_and_ends_in_silence(
 
   spec elapsed = (margin_ticks + tick) * tick_frames + frame
   claim if elapsed == 0 or elapsed == total_ticks(ears) * tick_frames - 1 {
-    sound_at(ears, tuning, gurgle, tick, frame) == (0, 0)
+    sound_at(ears, tuning, gurgle, volume, tick, frame) == (0, 0)
   }
 }
 

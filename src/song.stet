@@ -8,7 +8,8 @@ import ./routine { Move }
 import ./timing { Frame, Tick, last_tick, margin_ticks, tick_frames }
 import ./tuning { Axis, Tuning }
 import ./voice { Voice, calm_level, calming_ticks, voice_at }
-import ./wav { Sample }
+import ./volume { Mixed, Volume, max_mixed }
+import ./wav
 import ./wave { Gain, Level, SoftLevel, full }
 
 // The chord fades in and out over the outer half of each margin.
@@ -75,14 +76,14 @@ fn chord(low: Level, middle: Level, high: Level) -> Level {
 
 // Each ear hears a little of the other, as if through the skull. Without that, a split note would
 // hardly throb on headphones, where the two halves never meet.
-fn heard(near: Level, far: Level, fade: Gain) -> Sample {
-  // Whatever the voices sing, the mix fits in a Sample.
+fn heard(near: Level, far: Level, fade: Gain) -> Mixed {
+  // Whatever the voices sing, the mix stays within max_mixed.
   claim never panics
 
-  wave.scale((4 * near + far) / 5, fade) * wav.max_sample / full
+  wave.scale((4 * near + far) / 5, fade) * max_mixed / full
 }
 
-fn heard_in_both(left: Level, right: Level, fade: Gain) -> (Sample, Sample) {
+fn heard_in_both(left: Level, right: Level, fade: Gain) -> (Mixed, Mixed) {
   (heard(left, right, fade), heard(right, left, fade))
 }
 
@@ -98,14 +99,14 @@ fn fade_at(ticks: FileTicks, tick: Tick, frame: Frame) -> Gain {
   wave.rise(min(elapsed, remaining), fade_frames)
 }
 
-// The left and right samples at any frame of the file.
-pub spec fn sound_at(
+// The left and right samples at any frame, before the volume is applied.
+spec fn mixed_at(
   ears: Ears,
   tuning: Tuning,
   gurgle: Gurgle,
   tick: Tick,
   frame: Frame,
-) -> (Int, Int) {
+) -> (Mixed, Mixed) {
   require fits_in_a_wav(ears)
 
   left = trio_at(ears.left, tuning, gurgle, tick).level(frame)
@@ -113,11 +114,29 @@ pub spec fn sound_at(
   heard_in_both(left, right, fade_at(total_ticks(ears), tick, frame))
 }
 
+fn at_volume(mixed: (Mixed, Mixed), volume: Volume) -> (Int, Int) {
+  (volume.scale(mixed.0), volume.scale(mixed.1))
+}
+
+// The left and right samples at any frame of the file.
+pub spec fn sound_at(
+  ears: Ears,
+  tuning: Tuning,
+  gurgle: Gurgle,
+  volume: Volume,
+  tick: Tick,
+  frame: Frame,
+) -> (Int, Int) {
+  require fits_in_a_wav(ears)
+
+  at_volume(mixed_at(ears, tuning, gurgle, tick, frame), volume)
+}
+
 // Every piece of the file goes through here, so that claims can say what's in it.
 fn send<E>(piece: [u8], add: fn([u8]) fails E) { add(piece) }
 
 // Passes the bytes of a WAV file to `add`, in order.
-pub fn write<E>(ears: Ears, tuning: Tuning, gurgle: Gurgle, add: fn([u8]) fails E) {
+pub fn write<E>(ears: Ears, tuning: Tuning, gurgle: Gurgle, volume: Volume, add: fn([u8]) fails E) {
   // The file is a header, and then every tick of `sound_at`.
   claim if succeeds { send.calls.size == 1 + total_ticks(ears) } except [add]
   claim before send(piece, _) {
@@ -126,7 +145,7 @@ pub fn write<E>(ears: Ears, tuning: Tuning, gurgle: Gurgle, add: fn([u8]) fails 
     } else {
       piece.size == 4 * tick_frames and every frame in 0..tick_frames {
         wav.frame_in(piece, frame)
-          == sound_at(ears, tuning, gurgle, send.calls.size - 1 - margin_ticks, frame)
+          == sound_at(ears, tuning, gurgle, volume, send.calls.size - 1 - margin_ticks, frame)
       }
     }
   } except [add]
@@ -149,17 +168,26 @@ pub fn write<E>(ears: Ears, tuning: Tuning, gurgle: Gurgle, add: fn([u8]) fails 
     prove identical(left, trio_at(ears.left, tuning, gurgle, tick))
     prove identical(right, trio_at(ears.right, tuning, gurgle, tick))
     prove fits_in_a_wav(ears)
-    mix(edit bytes, left, right, ticks, tick)
+    mix(edit bytes, left, right, volume, ticks, tick)
     send(bytes, add)
   }
 }
 
 // Replaces `bytes` with one tick of the file.
-fn mix(edit bytes: List<u8>, left: Trio, right: Trio, ticks: FileTicks, tick: Tick) {
+fn mix(
+  edit bytes: List<u8>,
+  left: Trio,
+  right: Trio,
+  volume: Volume,
+  ticks: FileTicks,
+  tick: Tick,
+) {
   claim bytes.size == 4 * tick_frames
   claim every frame in 0..tick_frames {
-    wav.frame_in(bytes, frame)
-      == heard_in_both(left.level(frame), right.level(frame), fade_at(ticks, tick, frame))
+    wav.frame_in(bytes, frame) == at_volume(
+      heard_in_both(left.level(frame), right.level(frame), fade_at(ticks, tick, frame)),
+      volume,
+    )
   }
 
   left_levels = left.levels()
@@ -168,12 +196,14 @@ fn mix(edit bytes: List<u8>, left: Trio, right: Trio, ticks: FileTicks, tick: Ti
   for frame in 0..tick_frames {
     invariant bytes.size == 4 * frame
     invariant every done in 0..frame {
-      wav.frame_in(bytes, done)
-        == heard_in_both(left_levels[done], right_levels[done], fade_at(ticks, tick, done))
+      wav.frame_in(bytes, done) == at_volume(
+        heard_in_both(left_levels[done], right_levels[done], fade_at(ticks, tick, done)),
+        volume,
+      )
     }
 
-    (in_left, in_right) =
-      heard_in_both(left_levels[frame], right_levels[frame], fade_at(ticks, tick, frame))
+    mixed = heard_in_both(left_levels[frame], right_levels[frame], fade_at(ticks, tick, frame))
+    (in_left, in_right) = at_volume(mixed, volume)
     wav.add_frame(edit bytes, in_left, in_right)
   }
 }

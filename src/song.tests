@@ -351,3 +351,10 @@ test "the highest notes don't click, by a closer search" {
   for edit sample in sound.right[second..] { sample += 25 }
   expect sound.peak_above(12_000.0) > faintest_click
 }
+
+test "the volume scales every sample in both ears, bubbles and fades included" {
+  percent = each(1, 50, 99, 101, 150)
+  routine = "half a spin, 0.44 spins right"
+  sound = record(routine, gurgle: most_gurgle, volume: Volume { percent })
+  expect sound.is_percent_of(percent, record(routine, gurgle: most_gurgle))
+}

@@ -9,8 +9,8 @@ const frame_bytes = 4
 pub const most_frames = (0xffff_ffff - header_bytes) / frame_bytes
 pub type FrameCount = Int where 0 <= it <= most_frames
 
-// A sample that stays clear of both ends of 16 bits, where it would clip.
-pub const max_sample = 30_000
+// A sample that fits in 16 bits, either way up. Any larger one would clip.
+pub const max_sample = 32_767
 pub type Sample = Int where -max_sample <= it <= max_sample
 
 pub fn header(frames: FrameCount) -> List<u8> {
