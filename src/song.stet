@@ -8,7 +8,7 @@ import ./routine { Move }
 import ./timing { Frame, Tick, last_tick, margin_ticks, tick_frames }
 import ./tuning { Axis, Tuning }
 import ./voice { Voice, calm_level, calming_ticks, voice_at }
-import ./volume { Mixed, Volume, max_mixed }
+import ./volume { Mixed, Peak, Volume, loudest_for, max_mixed }
 import ./wav
 import ./wave { Gain, Level, SoftLevel, full }
 
@@ -130,6 +130,40 @@ pub spec fn sound_at(
   require fits_in_a_wav(ears)
 
   at_volume(mixed_at(ears, tuning, gurgle, tick, frame), volume)
+}
+
+// Sings the whole file without writing it, which takes nearly as long.
+fn peak_of(ears: Ears, tuning: Tuning, gurgle: Gurgle) -> Peak {
+  ticks: FileTicks = margin_ticks + ears.ticks + margin_ticks
+  var left = Trio(tuning, gurgle), right = Trio(tuning, gurgle), peak: Peak = 0
+  for tick in -margin_ticks..ticks - margin_ticks {
+    left = left.after(ears.left, tick)
+    right = right.after(ears.right, tick)
+    peak = max(peak, peak_in_tick(left, right, ticks, tick))
+  }
+
+  peak
+}
+
+fn peak_in_tick(left: Trio, right: Trio, ticks: FileTicks, tick: Tick) -> Peak {
+  left_levels = left.levels()
+  right_levels = right.levels()
+  var peak: Peak = 0
+  for frame in 0..tick_frames {
+    mixed = heard_in_both(left_levels[frame], right_levels[frame], fade_at(ticks, tick, frame))
+    peak = max(peak, max(mixed.0.abs(), mixed.1.abs()))
+  }
+
+  peak
+}
+
+// If the file would clip at this volume, returns the highest at which it wouldn't.
+pub fn exceeded_limit(ears: Ears, tuning: Tuning, gurgle: Gurgle, volume: Volume) -> Volume? {
+  // No mix can clip at an ordinary volume, so there's no need to sing it twice.
+  if volume.scale(max_mixed) <= wav.max_sample { return none }
+
+  limit = loudest_for(peak_of(ears, tuning, gurgle))
+  if volume.percent > limit.percent { limit } else { none }
 }
 
 // Every piece of the file goes through here, so that claims can say what's in it.

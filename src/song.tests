@@ -358,3 +358,20 @@ test "the volume scales every sample in both ears, bubbles and fades included" {
   sound = record(routine, gurgle: most_gurgle, volume: Volume { percent })
   expect sound.is_percent_of(percent, record(routine, gurgle: most_gurgle))
 }
+
+test "any sound can be turned up until one more percent would clip it, and no further" (
+  said: Spoken,
+  tuning: Tuning,
+  gurgle: Gurgle,
+) {
+  routine = routine_of(said)
+  tumbled = ears.tumble(parse(routine))
+  limit = exceeded_limit(tumbled, tuning, gurgle, Volume { percent: 400 })
+    else panic("even the resting chord clips at 400%")
+  expect exceeded_limit(tumbled, tuning, gurgle, limit) is none
+  expect exceeded_limit(tumbled, tuning, gurgle, Volume { percent: limit.percent + 1 }) == limit
+
+  plain = record(routine, tuning, gurgle)
+  expect record(routine, tuning, gurgle, limit).is_percent_of(limit.percent, plain)
+  expect (plain.left + plain.right).any(sample => sample.abs() * (limit.percent + 1) > 3_276_700)
+}

@@ -1,10 +1,17 @@
 // How loud the file is.
+import ./wav
 
 // The mix stays within this of zero, before the volume is applied to it.
 pub const max_mixed = 30_000
 pub type Mixed = Int where -max_mixed <= it <= max_mixed
 
-pub data Volume { percent: Int where 1 <= it <= 400 = 100 }
+// How far from zero a sound's mix ever gets.
+pub type Peak = Int where 0 <= it <= max_mixed
+
+const max_percent = 400
+type Percent = Int where 1 <= it <= max_percent
+
+pub data Volume { percent: Percent = 100 }
 
 // Returns a sample of the mix at this volume, which may be too large for a WAV.
 pub fn Volume.scale(self, sample: Mixed) -> Int {
@@ -12,4 +19,11 @@ pub fn Volume.scale(self, sample: Mixed) -> Int {
   claim (100 * result - @percent * sample).abs() <= 50
 
   (@percent * sample + 50 * sample.sign()) / 100
+}
+
+// The highest volume at which a sound with this peak doesn't clip.
+pub fn loudest_for(peak: Peak) -> Volume {
+  var volume = Volume { percent: max_percent }
+  while volume.scale(peak) > wav.max_sample { volume.percent -= 1 }
+  volume
 }

@@ -12,3 +12,18 @@ test "a sample is scaled to the nearest step, and alike on both sides of zero" {
   expect Volume { percent }.scale(sample) == scaled
   expect Volume { percent }.scale(-sample) == -scaled
 }
+
+test "the loudest volume takes a peak right up to the end of 16 bits, and no further" {
+  (peak, percent) = each(
+    (0, 400),
+    (8191, 400),
+    (8192, 399),
+    (16_383, 200),
+    (16_384, 199),
+    (21_700, 151),  // That's exactly 32,767.
+    (21_701, 150),
+    (30_000, 109),
+  )
+
+  expect loudest_for(peak) == Volume { percent }
+}
