@@ -38,7 +38,7 @@ pub fn record_until(end: Int, moves: [Move], tuning: Tuning, gurgle: Gurgle) -> 
   decode(bytes)
 }
 
-fn decode(bytes: [u8]) -> Sound {
+pub fn decode(bytes: [u8]) -> Sound {
   var sound = Sound {}
   for frame in bytes[44..].chunks(4) {
     sound.left.push(i16.wrap(frame.load_le16(0)))

@@ -14,19 +14,24 @@ import ./volume { Volume }
 
 // Makes a WAV of the fluid in your inner ears, as you tumble through a routine.
 data Options {
-  words: List<Text>,      // such as "two cartwheels, a pirouette and a sudden stop"
-  out: cli.FileOrDash?,   // where to save the WAV, if not in dizzy.wav
-  mirror: Bool,           // make every turn go the other way
-  root: Root = 220,       // the lowest note, in hertz
-  chord: Chord = :major,  // the chord that the loops sing
-  gurgle: Percent = 50,   // how much the stirred fluid bubbles, from 0 to 100
-  seed: Int = 1,          // chooses the bubbles
-  coach: Bool,            // finish the routine with counter-turns that quiet it sooner
-  par: Bool,              // tell the score that --coach would get, but not how
+  words: List<Text>,           // such as "two cartwheels, a pirouette and a sudden stop"
+  out: cli.FileOrDash?,        // where to save the WAV, if not in dizzy.wav
+  mirror: Bool,                // make every turn go the other way
+  root: Root = 220,            // the lowest note, in hertz
+  chord: Chord = :major,       // the chord that the loops sing
+  gurgle: Percent = 50,        // how much the stirred fluid bubbles, from 0 to 100
+  seed: Int = 1,               // chooses the bubbles
+  volume: Volume = Volume {},  // how loud, in percent, from 1 to 400, unless that would clip
+  coach: Bool,                 // finish the routine with counter-turns that quiet it sooner
+  par: Bool,                   // tell the score that --coach would get, but not how
 } where not (coach and par), "--coach and --par can't be used together"
 
 Options is cli.Cli {
-  words as "ROUTINE", out as "-o --out FILE", root as "--root HZ", chord as "--chord"
+  words as "ROUTINE",
+  out as "-o --out FILE",
+  root as "--root HZ",
+  chord as "--chord",
+  volume as "--volume N"
 }
 
 fn explain(mistake: Mistake) -> Text {
@@ -37,10 +42,11 @@ fn explain(mistake: Mistake) -> Text {
 fn main() -> u8 {
   // The sound is of the routine and the options that were asked for. The coach's routine is read
   // from its words, just as a typed one is.
-  claim before song.write(tumbled, tuning, gurgle, _, _) {
+  claim before song.write(tumbled, tuning, gurgle, volume, _) {
     any cli.read<Options>(_, _, _, _, _) returned options {
       tuning == Tuning { root: options.root, chord: options.chord }
         and gurgle == Gurgle { percent: options.gurgle, seed: options.seed }
+        and volume == options.volume
         and any parse(text) returned moves {
           text
               == if options.coach {
@@ -65,8 +71,15 @@ fn main() -> u8 {
   tumbled = ears.tumble(if options.mirror { routine.mirrored(moves) } else { moves })
   tuning = Tuning { root: options.root, chord: options.chord }
   gurgle = Gurgle { percent: options.gurgle, seed: options.seed }
+  if song.exceeded_limit(tumbled, tuning, gurgle, options.volume) is some(limit) {
+    return io.report(
+      2,
+      "dizzy: --volume: this sound would clip above {limit.percent}, so ask for that or less",
+    )
+  }
+
   out: Path? = if options.out is some(named) { named.path() } else { "dizzy.wav" }
-  io.save_or_print(out, add => song.write(tumbled, tuning, gurgle, Volume {}, add)) catch e {
+  io.save_or_print(out, add => song.write(tumbled, tuning, gurgle, options.volume, add)) catch e {
     return io.report(1, "dizzy: {e}")
   }
 

@@ -1,5 +1,6 @@
 // These tests run the real main on a simulated machine.
-import server/scenarios { CommandResult, read_file_bytes, run_command }
+import server/scenarios { CommandResult, read_file_bytes, run_command, write_file }
+import ./listen { decode }
 
 fn with_tool(scene: fn()) { scenarios.run(main, autostart: false, scene) }
 
@@ -212,5 +213,72 @@ test "--coach with --par is refused, and nothing is saved" with scenarios {
     }
 
     expect read_file_bytes("dizzy.wav") is none
+  })
+}
+
+fn saved(path: Str) -> List<u8> { read_file_bytes(path) else panic("nothing was saved") }
+
+test "--volume scales the same run's sound, and changes nothing else" with scenarios {
+  (command, percent, said) = each(
+    ("3 spins", 50, "19.10"),
+    ("two cartwheels, a pirouette and a sudden stop --mirror", 150, "16.94"),
+    ("3 spins --coach --chord minor", 120, "1.85"),
+    ("3 spins --par", 100, "6.55"),
+    ("stand still for 5 seconds", 1, "steady"),
+    ("half a spin --par --root 880 --gurgle 100 --seed 7", 200, "Par"),
+    ("rest", 291, "steady"),
+  )
+
+  with_tool(() => {
+    ran = run_command("{command} --volume {percent}")
+    expect ran.exit_code == 0 and ran.stdout == "" and ran.stderr.contains(said)
+    expect run_command("{command} -o plain.wav") == ran
+
+    (scaled, plain) = (saved("dizzy.wav"), saved("plain.wav"))
+    expect scaled[..44] == plain[..44] and (scaled == plain) == (percent == 100)
+    expect decode(scaled).is_percent_of(percent, decode(plain))
+  })
+}
+
+test "a bad volume is refused with its range, and nothing is saved" with scenarios {
+  percent = each("0", "401", "-5", "99999999999999999999", "1.5", "50%", "loud")
+  with_tool(() => {
+    expect run_command("3 spins --volume {percent}") == CommandResult {
+      exit_code: 2,
+      stderr: "dizzy: --volume must be a whole number from 1 to 400 (see --help)\n",
+    }
+
+    expect read_file_bytes("dizzy.wav") is none
+  })
+}
+
+test "a volume that would clip is refused, and the last file is left alone" with scenarios {
+  (command, limit) = each(
+    ("rest --volume 292", 291),
+    ("rest --volume 400 -o -", 291),
+    ("3 spins --volume 248 --par", 247),
+    ("3 spins --volume 248 --mirror", 247),
+    ("3 spins --volume 240 --coach --chord minor", 232),
+  )
+
+  with_tool(() => {
+    write_file("dizzy.wav", "the last file")
+    expect run_command(command) == CommandResult {
+      exit_code: 2,
+      stderr: "dizzy: --volume: this sound would clip above {limit}, so ask for that or less\n",
+    }
+
+    expect saved("dizzy.wav") == "the last file".bytes
+  })
+}
+
+test "--help lists the volume, with its range and its default" with scenarios {
+  with_tool(() => {
+    lines = run_command("--help").stdout.lines()
+    expect lines.any(line => {
+      line.starts_with("  --volume N")
+        and line.contains("1 to 400")
+        and line.contains("100 by default")
+    })
   })
 }

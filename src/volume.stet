@@ -13,6 +13,17 @@ type Percent = Int where 1 <= it <= max_percent
 
 pub data Volume { percent: Percent = 100 }
 
+pub Volume is Shown {
+  fn text(self) -> Text { "{@percent}" }
+}
+
+// As a plain Int, a number that's too long for one would be refused without being told the range.
+pub Volume is FromText {
+  misfit = "must be a whole number from 1 to 400"
+
+  fn read(text: Str) -> Volume? { Volume { percent: try Percent.of(try text.to_int()) } }
+}
+
 // Returns a sample of the mix at this volume, which may be too large for a WAV.
 pub fn Volume.scale(self, sample: Mixed) -> Int {
   // It's that percent of the sample, to the nearest step, so 100% changes nothing.

@@ -12,6 +12,14 @@ routine='two cartwheels, a pirouette and a sudden stop'
 "$PROGRAM" "$routine" --seed 1 -o seven.wav
 cmp seven.wav dizzy.wav
 
+# The volume is the same in a printed WAV, and one that would clip prints none of it.
+"$PROGRAM" "$routine" --volume 150 -o loud.wav
+"$PROGRAM" "$routine" --volume 150 -o - | cmp - loud.wav
+code=0
+"$PROGRAM" "$routine" --volume 400 -o - > printed || code=$?
+test "$code" = 2
+test ! -s printed
+
 code=0
 "$PROGRAM" "$routine" -o missing/out.wav 2> err || code=$?
 test "$code" = 1
