@@ -115,6 +115,8 @@ spec fn mixed_at(
 }
 
 fn at_volume(mixed: (Mixed, Mixed), volume: Volume) -> (Int, Int) {
+  // Scaling by 100% would change nothing, and slow the usual run.
+  if volume.percent == 100 { return (mixed.0, mixed.1) }
   (volume.scale(mixed.0), volume.scale(mixed.1))
 }
 
