@@ -208,3 +208,23 @@ pub proof fn the_mix_flattens_nothing(a: SoftLevel, b: SoftLevel, c: SoftLevel, 
   claim (chord(2 * a, 2 * b, 2 * c) - 2 * chord(a, b, c)).abs() <= 1
   claim (heard(2 * a, 2 * b, fade) - 2 * heard(a, b, fade)).abs() <= 2
 }
+
+// At any volume, each sample is that percent of the usual one, to the nearest step. The usual one
+// is the mix itself.
+pub proof fn the_volume_only_scales_the_sound(
+  ears: Ears,
+  tuning: Tuning,
+  gurgle: Gurgle,
+  volume: Volume,
+  tick: Tick,
+  frame: Frame,
+) {
+  require fits_in_a_wav(ears)
+
+  spec usual = sound_at(ears, tuning, gurgle, Volume { percent: 100 }, tick, frame)
+  spec scaled = sound_at(ears, tuning, gurgle, volume, tick, frame)
+  spec mixed = mixed_at(ears, tuning, gurgle, tick, frame)
+  claim usual.0 == mixed.0 and usual.1 == mixed.1
+  claim (100 * scaled.0 - volume.percent * usual.0).abs() <= 50
+  claim (100 * scaled.1 - volume.percent * usual.1).abs() <= 50
+}

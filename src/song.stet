@@ -54,6 +54,15 @@ spec fn trio_at(ear: Ear, tuning: Tuning, gurgle: Gurgle, tick: Tick) -> Trio {
   }
 }
 
+// Whether these are the ear's voices just before this tick.
+spec fn Trio.is_ready_for(self, tick: Tick, ear: Ear, tuning: Tuning, gurgle: Gurgle) -> Bool {
+  if tick == -margin_ticks {
+    identical(self, Trio(tuning, gurgle))
+  } else {
+    identical(self, trio_at(ear, tuning, gurgle, tick - 1))
+  }
+}
+
 // A whole tick's levels. It's quicker to sing a voice at a time than a frame at a time.
 fn Trio.levels(self) -> [Level; tick_frames] {
   claim every frame, level in result { level == @level(frame) }
@@ -134,13 +143,44 @@ pub spec fn sound_at(
   at_volume(mixed_at(ears, tuning, gurgle, tick, frame), volume)
 }
 
+// Whether every sample of the file fits in 16 bits.
+pub spec fn is_unclipped(ears: Ears, tuning: Tuning, gurgle: Gurgle, volume: Volume) -> Bool {
+  fits_in_a_wav(ears) and every tick in -margin_ticks..total_ticks(ears) - margin_ticks {
+    every frame in 0..tick_frames {
+      height(sound_at(ears, tuning, gurgle, volume, tick, frame)) <= 32_767
+    }
+  }
+}
+
+// How far from zero the larger of a frame's two samples is.
+spec fn height(samples: (Int, Int)) -> Int { max(samples.0.abs(), samples.1.abs()) }
+
+// Whether the mix gets just this far from zero, and no further, in the ticks before `end`.
+spec fn is_peak_until(end: Tick, ears: Ears, tuning: Tuning, gurgle: Gurgle, peak: Int) -> Bool {
+  fits_in_a_wav(ears)
+    and (every tick in -margin_ticks..end {
+      every frame in 0..tick_frames { height(mixed_at(ears, tuning, gurgle, tick, frame)) <= peak }
+    })
+    and (peak == 0 or any tick in -margin_ticks..end {
+      any frame in 0..tick_frames { height(mixed_at(ears, tuning, gurgle, tick, frame)) == peak }
+    })
+}
+
 // Sings the whole file without writing it, which takes nearly as long.
 fn peak_of(ears: Ears, tuning: Tuning, gurgle: Gurgle) -> Peak {
+  claim is_peak_until(total_ticks(ears) - margin_ticks, ears, tuning, gurgle, result)
+
   ticks: FileTicks = margin_ticks + ears.ticks + margin_ticks
   var left = Trio(tuning, gurgle), right = Trio(tuning, gurgle), peak: Peak = 0
   for tick in -margin_ticks..ticks - margin_ticks {
+    invariant is_peak_until(tick, ears, tuning, gurgle, peak)
+    invariant left.is_ready_for(tick, ears.left, tuning, gurgle)
+    invariant right.is_ready_for(tick, ears.right, tuning, gurgle)
+
     left = left.after(ears.left, tick)
     right = right.after(ears.right, tick)
+    prove identical(left, trio_at(ears.left, tuning, gurgle, tick))
+    prove identical(right, trio_at(ears.right, tuning, gurgle, tick))
     peak = max(peak, peak_in_tick(left, right, ticks, tick))
   }
 
@@ -148,6 +188,16 @@ fn peak_of(ears: Ears, tuning: Tuning, gurgle: Gurgle) -> Peak {
 }
 
 fn peak_in_tick(left: Trio, right: Trio, ticks: FileTicks, tick: Tick) -> Peak {
+  claim every frame in 0..tick_frames {
+    height(heard_in_both(left.level(frame), right.level(frame), fade_at(ticks, tick, frame)))
+      <= result
+  }
+
+  claim result == 0 or any frame in 0..tick_frames {
+    height(heard_in_both(left.level(frame), right.level(frame), fade_at(ticks, tick, frame)))
+      == result
+  }
+
   left_levels = left.levels()
   right_levels = right.levels()
   var peak: Peak = 0
@@ -159,12 +209,56 @@ fn peak_in_tick(left: Trio, right: Trio, ticks: FileTicks, tick: Tick) -> Peak {
   peak
 }
 
+proof fn scaling_keeps_the_order(mixed: (Mixed, Mixed), peak: Peak, volume: Volume) {
+  claim if height(mixed) <= peak { height(at_volume(mixed, volume)) <= volume.scale(peak) }
+  claim if height(mixed) == peak { height(at_volume(mixed, volume)) == volume.scale(peak) }
+}
+
+// A file clips just if its peak does.
+proof fn the_peak_decides(ears: Ears, tuning: Tuning, gurgle: Gurgle, peak: Peak, volume: Volume) {
+  require fits_in_a_wav(ears)
+  require is_peak_until(total_ticks(ears) - margin_ticks, ears, tuning, gurgle, peak)
+
+  claim is_unclipped(ears, tuning, gurgle, volume) == (volume.scale(peak) <= 32_767)
+
+  prove every tick in -margin_ticks..total_ticks(ears) - margin_ticks {
+    every frame in 0..tick_frames {
+      spec scaled = height(sound_at(ears, tuning, gurgle, volume, tick, frame))
+      scaled <= volume.scale(peak)
+        and if height(mixed_at(ears, tuning, gurgle, tick, frame)) == peak {
+          scaled == volume.scale(peak)
+        }
+    }
+  } by {
+    scaling_keeps_the_order(mixed_at(ears, tuning, gurgle, tick, frame), peak, volume)
+  }
+}
+
 // If the file would clip at this volume, returns the highest at which it wouldn't.
 pub fn exceeded_limit(ears: Ears, tuning: Tuning, gurgle: Gurgle, volume: Volume) -> Volume? {
+  claim if fits_in_a_wav(ears) {
+    (result is none) == is_unclipped(ears, tuning, gurgle, volume)
+  }
+
+  claim if result is some(limit) {
+    every other: Volume {
+      is_unclipped(ears, tuning, gurgle, other) == (other.percent <= limit.percent)
+    }
+  }
+
   // No mix can clip at an ordinary volume, so there's no need to sing it twice.
   if volume.scale(max_mixed) <= wav.max_sample { return none }
 
-  limit = loudest_for(peak_of(ears, tuning, gurgle))
+  peak = peak_of(ears, tuning, gurgle)
+  limit = loudest_for(peak)
+  prove every other: Volume {
+    is_unclipped(ears, tuning, gurgle, other) == (other.percent <= limit.percent)
+  } by {
+    the_peak_decides(ears, tuning, gurgle, peak, other)
+  }
+
+  proof the_peak_decides(ears, tuning, gurgle, peak, volume)
+
   if volume.percent > limit.percent { limit } else { none }
 }
 
@@ -173,6 +267,9 @@ fn send<E>(piece: [u8], add: fn([u8]) fails E) { add(piece) }
 
 // Passes the bytes of a WAV file to `add`, in order.
 pub fn write<E>(ears: Ears, tuning: Tuning, gurgle: Gurgle, volume: Volume, add: fn([u8]) fails E) {
+  // The volume has to be checked first, since what's been passed on can't be taken back.
+  proved require if fits_in_a_wav(ears) { is_unclipped(ears, tuning, gurgle, volume) }
+
   // The file is a header, and then every tick of `sound_at`.
   claim if succeeds { send.calls.size == 1 + total_ticks(ears) } except [add]
   claim before send(piece, _) {
@@ -192,12 +289,8 @@ pub fn write<E>(ears: Ears, tuning: Tuning, gurgle: Gurgle, volume: Volume, add:
   var left = Trio(tuning, gurgle), right = Trio(tuning, gurgle), bytes = List<u8>()
   for tick in -margin_ticks..ticks - margin_ticks {
     invariant send.calls.size == 1 + margin_ticks + tick
-    invariant if tick == -margin_ticks {
-      identical(left, Trio(tuning, gurgle)) and identical(right, Trio(tuning, gurgle))
-    } else {
-      identical(left, trio_at(ears.left, tuning, gurgle, tick - 1))
-        and identical(right, trio_at(ears.right, tuning, gurgle, tick - 1))
-    }
+    invariant left.is_ready_for(tick, ears.left, tuning, gurgle)
+    invariant right.is_ready_for(tick, ears.right, tuning, gurgle)
 
     left = left.after(ears.left, tick)
     right = right.after(ears.right, tick)

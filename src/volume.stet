@@ -34,6 +34,11 @@ pub fn Volume.scale(self, sample: Mixed) -> Int {
 
 // The highest volume at which a sound with this peak doesn't clip.
 pub fn loudest_for(peak: Peak) -> Volume {
+  claim never panics
+  claim every other: Volume {
+    (other.scale(peak) <= 32_767) == (other.percent <= result.percent)
+  }
+
   var volume = Volume { percent: max_percent }
   while volume.scale(peak) > wav.max_sample { volume.percent -= 1 }
   volume
