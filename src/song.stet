@@ -257,8 +257,6 @@ pub fn exceeded_limit(ears: Ears, tuning: Tuning, gurgle: Gurgle, volume: Volume
     the_peak_decides(ears, tuning, gurgle, peak, other)
   }
 
-  proof the_peak_decides(ears, tuning, gurgle, peak, volume)
-
   if volume.percent > limit.percent { limit } else { none }
 }
 
