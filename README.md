@@ -89,13 +89,24 @@ word: `seconds`, `minute` and `hour` are always times, so `a spin a minute` spin
 | `--chord NAME` | `major` (the default), `minor`, `fifths` or `seventh` |
 | `--gurgle N` | How much the stirred fluid bubbles, from 0 to 100 (50) |
 | `--seed N` | Chooses the bubbles (1) |
+| `--volume N` | How loud, in whole percent, from 1 to 400 (100), unless that would clip |
 | `--coach` | Finish the routine with up to three counter-turns, and say what they were |
 | `--par` | Say what `--coach` would score. It can't be used with `--coach` |
 
+`--volume 50` halves every sample, and `--volume 150` makes it half as large again. Nothing else
+changes. **A volume that would clip is refused,** with exit 2, and nothing is saved or printed but
+the highest volume that fits:
+
+    $ out/dizzy "3 spins" --volume 300
+    dizzy: --volume: this sound would clip above 247, so ask for that or less
+
+That depends on the sound. The default resting chord has room for 291, and a wild routine for about
+190. Above 109, a run takes about twice as long, since it has to find the sound's peak first.
+
 ## What's proved, and what's tested
-The proofs hold for every routine, tuning, gurgle and seed. They start from the moves that were
-read, and end at the WAV's bytes. That those are passed on and saved is only tested. Most of the
-proofs are in src/promises.stet.
+The proofs hold for every routine, tuning, gurgle, seed and volume. They start from the moves that
+were read, and end at the WAV's bytes. That those are passed on and saved is only tested. Most of
+the proofs are in src/promises.stet.
 
 **Proved of the WAV's samples:**
 - They're made from the routine and the options that you gave, and the header counts them all.
@@ -104,8 +115,12 @@ proofs are in src/promises.stet.
 - `--mirror` gives a file of the same length, with the channels swapped sample for sample.
 - The file lasts for the whole routine, and until the fluid is at rest for good. Its first 1.5 s and
   its last 1.375 s are the resting chord, and its first and last samples are silent.
-- Every sample fits in 16 bits with room to spare, and mixing the notes, the bubbles and the ears
-  flattens no peak to make it fit.
+- Every sample fits in 16 bits, and mixing the notes, the bubbles and the ears flattens no peak to
+  make it fit.
+- At `--volume N`, each sample is N percent of what it is at 100, to the nearest step, and there are
+  as many of them. At 100, the mix is left as it is.
+- The check for clipping passes just the volumes at which every sample fits, and otherwise finds the
+  highest that does. No sound is written at a volume that doesn't fit.
 
 **Proved of each note, before the six are mixed:**
 - A note whose axis you never turn about is its resting note throughout, in both ears.
@@ -144,11 +159,12 @@ proofs are in src/promises.stet.
   4 s, and that it takes under two seconds. So are which axes it uses, and that it plans within six
   hours.
 - That nothing clicks, apart from faint ticks. A note's pitch changes in steps, and in a sudden stop
-  from top speed those leave ticks about 69 dB below full volume. They lie below the pitches that
+  from top speed those leave ticks about 69 dB below full scale. They lie below the pitches that
   the tests search. The tests look for sound above the music's highest pitch, in generated
   routines and tunings, and in the hardest stops and shaking at the lowest and highest roots. They
-  would find a jump 70 dB below full volume at the lowest root, but only 53 dB at the highest, or
-  62 dB there without bubbles. A bubble's shape is checked by itself, at any pitch.
+  would find a jump 70 dB below full scale at the lowest root, but only 53 dB at the highest, or
+  62 dB there without bubbles. A bubble's shape is checked by itself, at any pitch. All of this is
+  at `--volume 100`, and the ticks grow and shrink with the rest of the sound.
 - What the chord sounds like: its notes, that their own waves aren't clipped, that it's audible at
   all, the fades, the throb, the swell of a disturbed note, and the bubbles. Silence would satisfy
   the proofs about samples.
@@ -156,7 +172,8 @@ proofs are in src/promises.stet.
   times a second, that a more sudden stop has a higher peak of it, that no note bends past zero
   hertz, and that it all settles within half a minute.
 - The lines that are printed, including that the fifth has that score, and agrees with the first,
-  and that the sixth has the coach's words and scores.
+  and that the sixth has the coach's words and scores. So is that the volume changes none of them,
+  and what a refused volume prints and exits with.
 - Reading the routine and the options, the rest of the WAV's header, saving the file, and that a
   second run gives the same file.
 
