@@ -104,12 +104,13 @@ That depends on the sound. The default resting chord has room for 291, and a wil
 190. Above 109, a run takes about twice as long, since it has to find the sound's peak first.
 
 ## What's proved, and what's tested
-The proofs hold for every routine, tuning, gurgle, seed and volume. They start from the moves that
-were read, and end at the WAV's bytes. That those are passed on and saved is only tested. Most of
-the proofs are in src/promises.stet.
+The proofs hold for every routine, tuning, gurgle, seed and volume. They start from your moves and
+options as the program read them, and end at the WAV's bytes. That your words are read as you meant
+them, and that the bytes are saved or printed, is only tested. Most of the proofs are in
+src/promises.stet.
 
 **Proved of the WAV's samples:**
-- They're made from the routine and the options that you gave, and the header counts them all.
+- They're made from the moves and the options that were read, and the header counts them all.
 - A motionless head gives the resting chord in both ears, with no bubble, and with no fade but in the
   first and last 0.75 s. That chord repeats exactly every 20 s.
 - `--mirror` gives a file of the same length, with the channels swapped sample for sample.
@@ -118,46 +119,47 @@ the proofs are in src/promises.stet.
 - Every sample fits in 16 bits, and mixing the notes, the bubbles and the ears flattens no peak to
   make it fit.
 - At `--volume N`, each sample is N percent of what it is at 100, to the nearest step, and there are
-  as many of them. At 100, the mix is left as it is.
-- The check for clipping passes just the volumes at which every sample fits, and otherwise finds the
-  highest that does. No sound is written at a volume that doesn't fit.
+  as many of them.
+- No sound is written at a volume that would clip. The check for that passes every volume that
+  fits, and when yours doesn't, it finds the highest that does.
 
 **Proved of each note, before the six are mixed:**
 - A note whose axis you never turn about is its resting note throughout, in both ears.
-- Only the pull on its fluid bends a note, and in proportion. When it's sharp in one ear, it's flat
-  in the other. This is about the pitch that's worked out for each 0.005 s. That a bent note's
-  samples have that pitch is only tested.
+- A note bends only while its fluid is pulled faster or slower, and in proportion to the pull. When
+  it's sharp in one ear, it's flat in the other. That's proved of the pitch that's worked out for
+  each 0.005 s. That a bent note's samples have that pitch is only tested.
 - Once its fluid hasn't been pulled for an eighth of a second, a note is calm and in tune, with no
   bubble, even if you're still spinning.
-- Each 0.005 s takes up a note's wave, its loudness and its bubble where the last left off, and a
-  bubble starts from silence. That rules out some causes of clicks, but not all, nor the faint
-  ticks that are described below.
+- A note is made in pieces of 0.005 s. Its wave, its loudness and its bubble carry on from one piece
+  to the next without a jump, and a bubble starts from silence. That rules out some causes of
+  clicks, but not all, nor the faint ticks that are described below.
 
 **Proved of the fluid and the head:**
 - The two ears' fluid always moves in exactly opposite ways.
 - At any steady speed, the fluid gets calmer until it has caught up with the head, and stays so.
 - Fluid that has caught up is first pulled the way that the head's speed changes, so a stop swings
-  it the opposite way from a start. Unless the change is tiny, slosh adds about half to that pull.
+  it the opposite way from a start. If the speed changes by at least 0.01 turns a second in that
+  first 0.005 s, slosh adds about half to the pull.
 - Every stop or rest leaves the head still, and every routine ends with one. No move eases in over
   less than 0.05 s.
 
 **Proved of the score,** in src/report.stet:
-- The head moves in steps of 0.005 s, and none that it moves in begins later than the score.
+- Your head has stopped for good by 0.005 s after the score.
 - The score is within 0.01 s, for rounding, of when the head and all six loops are at rest for good.
 - Neither mirroring a routine nor adding a rest after its last stop changes the score.
 
 **Proved of the coach,** in src/coach.stet and src/search.stet:
 - Its sound is made by reading your routine, a comma and its words, just as if you'd typed them.
 - Par is the score of that finished routine, and the score that it says you came down from is yours.
-- It either lowers your score, or leaves your routine as it was.
+  The proof for par relies on a check of the coach's words, which is listed at the end.
 - If every move turns the other way, it finds the same counter-turns the other way, and the same
   scores. That words such as `right` are read as the other way is only tested.
 
 **Only tested:**
-- How good the coach is, since one that never added anything would satisfy its proofs: that no
-  single counter-turn or change of 0.01 does better, how it breaks ties, that you're dizzy for under
-  4 s, and that it takes under two seconds. So are which axes it uses, and that it plans within six
-  hours.
+- How good the coach is, since one that never added anything would satisfy its proofs. The tests
+  check that no single counter-turn or change of 0.01 does better, how it breaks ties, which axes it
+  uses, that you're dizzy for under 4 s, that it takes under two seconds, and that it plans within
+  six hours.
 - That nothing clicks, apart from faint ticks. A note's pitch changes in steps, and in a sudden stop
   from top speed those leave ticks about 69 dB below full scale. They lie below the pitches that
   the tests search. The tests look for sound above the music's highest pitch, in generated
@@ -171,11 +173,15 @@ the proofs are in src/promises.stet.
 - How the fluid moves after that first pull: the four seconds of lag, that the slosh is heard three
   times a second, that a more sudden stop has a higher peak of it, that no note bends past zero
   hertz, and that it all settles within half a minute.
-- The lines that are printed, including that the fifth has that score, and agrees with the first,
-  and that the sixth has the coach's words and scores. So is that the volume changes none of them,
-  and what a refused volume prints and exits with.
+- The lines that are printed: that the `Score` line shows the proved score and agrees with the first
+  line, that the `Coach` and `Par` lines show the coach's words and scores, and that the volume
+  changes none of them.
+- The message and the exit code for a refused volume.
 - Reading the routine and the options, the rest of the WAV's header, saving the file, and that a
   second run gives the same file.
 
-**Checked on every run:** that the sound fits in a WAV, and that the coach's words are read as the
-moves that it planned. The scripts in slow/ try the longest routines.
+**Checked on every run:**
+- The sound fits in a WAV, or the program stops. The scripts in slow/ try the longest routines.
+- The coach's words are read as the moves that it planned, or the program stops.
+- The coach never makes your score worse. It compares the two scores, and drops an ending that
+  doesn't lower yours. That it always does so is proved.
