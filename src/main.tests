@@ -282,3 +282,24 @@ test "--help lists the volume, with its range and its default" with scenarios {
     })
   })
 }
+
+// Both commands have to save the same file and print the same lines, with this score.
+fn expect_same_run(command: Str, meaning: Str, score: Str) {
+  ran = run_command(command)
+  expect ran.exit_code == 0 and ran.stdout == ""
+  expect ran.stderr.ends_with("\nScore: all quiet {score} s after the start.\n")
+  expect run_command("{meaning} -o meant.wav") == ran
+  expect saved("dizzy.wav") == saved("meant.wav")
+}
+
+test "\"keep spinning\" carries on the turn before it" with scenarios {
+  (kept, meaning, score) = each(
+    ("keep spinning for 20 seconds", "fast spin right for 20 seconds", "42.83"),
+    ("keep spinning slowly for 5 seconds", "slow spin right for 5 seconds", "22.57"),
+    ("stop, keep spinning for 2 seconds", "stop, spin for 2 seconds", "10.32"),
+  )
+
+  with_tool(() => {
+    expect_same_run("3 fast spins right, {kept}", "3 fast spins right, {meaning}", score)
+  })
+}
