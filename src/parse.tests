@@ -1,4 +1,6 @@
 import random
+import ./report
+import ./samples { Spoken, Tenths, routine_of }
 import ./timing
 
 fn turn(axis: Axis, turns_a_second: F64, ticks: Size) -> Move {
@@ -236,6 +238,78 @@ test "the other units are times, before a move's name or after it" {
   text = each("a {unit} fast spin", "a fast spin a {unit}")
   expect first_move(text) == turn(:pirouette, 2.0, ticks)
 }
+
+// A turn that's long enough for the head to reach its speed, which needn't be a round number.
+fn full_turn(axis: Axis, tenths: Tenths) -> Text {
+  "{F64(tenths.abs()) / 10.0} {axis.name}s {way_of(axis, tenths)} in 1.1s"
+}
+
+fn way_of(axis: Axis, speed: Int) -> Str { report.direction(axis, speed > 0) }
+
+test "the head never changes its direction or speed in a kept turn that names neither" (
+  earlier: Spoken,
+  axis: Axis,
+  tenths: Tenths,
+  seed: Int,
+) {
+  if tenths == 0 { return }
+  before = "{routine_of(earlier)}, {full_turn(axis, tenths)}"
+  from = typed_moves(before).sum(move => move.ticks)
+  var rng = random.new(seed)
+  for length in ["for 2s", "twice", "0.1"] {
+    var parts = ["keep", axis.name, length, "steadily"]
+    rng.shuffle(edit parts)
+    kept = parts.join(" ")
+    speeds = routine.head_speeds(typed_moves("{before}, {kept} and {kept}"), axis)
+    expect speeds.size > from and speeds[from..].all(speed => speed == speeds[from - 1])
+  }
+}
+
+test "a kept turn that names its direction or its speed carries on just the other" (
+  axis: Axis,
+  tenths: Tenths,
+) {
+  if tenths == 0 { return }
+  before = full_turn(axis, tenths)
+  speed = first_move(before).turn_speed()
+  for way in [1, -1] {
+    expect parse("{before}, keep {axis.name} {way_of(axis, way)} for 2s")[1].turn_speed()
+      == way * speed.abs()
+  }
+
+  for own in ["slowly twice", "fast for 2s", "in 4s", "3 in 2s"] {
+    expect parse("{before}, keep {axis.name} {own}")
+      == parse("{before}, {axis.name} {own} {way_of(axis, speed)}")
+    expect parse("{before}, keep {axis.name} {own} {way_of(axis, -speed)}")
+      == parse("{before}, {axis.name} {own} {way_of(axis, -speed)}")
+  }
+}
+
+test "with no turn about its axis just before it, a kept turn has the usual defaults" (axis: Axis) {
+  others = Axis.all.filter(other => other != axis).map(other => full_turn(other, -30))
+  for between in others + ["stop", "rest for 0.1s", "keep still", full_turn(axis, 0)] {
+    before = "{full_turn(axis, -30)}, {between}"
+    expect parse("{before}, keep {axis.name} twice") == parse("{before}, {axis.name} twice")
+  }
+
+  expect parse("keep {axis.name} twice") == parse("{axis.name} twice")
+}
+
+test "a kept turn's count takes as long as the speed that it carries on needs" {
+  expect parse("3 spins right in 2s, keep spinning 6 times")[1] == turn(:pirouette, -1.5, 800)
+}
+
+test "\"keep\" carries on a turn whatever it's called, and wherever the word is" {
+  (text, meaning) = each(
+    ("fast backflip, keep flip twice", "fast backflip, 2 fast backflips"),
+    ("fast backflip, keep frontflip twice", "fast backflip, 2 fast frontflips"),
+    ("fast twirl right, 2 and keep half turns", "fast spin right, 2.5 fast spins right"),
+  )
+
+  expect parse(text) == parse(meaning)
+}
+
+expect parse("fast spin right, keep spinning, spin").last_items(2)[0] == turn(:pirouette, 1.0, 200)
 
 // fluid.tests shows that it settles within half a minute, and slow/longest.sh saves such a file.
 test "the longest routine leaves room in a WAV for its stop and its settling" {
