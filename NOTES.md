@@ -5,6 +5,10 @@
   the default resting chord only up to 291%, and `3 spins` up to 247%. Rule 6 comes first, so such a
   run is refused, and says how loud that sound can be. Squashing the peaks would break rule 15, and
   saving a softer file wouldn't give the percent that I asked for.
+- **What should `keep` carry on from a move that's too short to reach its speed?** The head takes a
+  quarter of a second to ease into a turn. For now `keep` takes the direction and the speed that the
+  move asked for, so `0.1 fast spins right, keep spinning` ends up fast, and doesn't hold the 0.4
+  turns a second that the head had reached. Likewise `0 spins in 0.1s` counts as a stop.
 
 ## Rules that must always hold
 1. If I keep my head still, the chord is perfectly steady, however much gurgle I ask for.
@@ -27,6 +31,7 @@
 14. Without `--volume`, or with `--volume 100`, I get just what I got before there was a volume, byte
     for byte.
 15. The volume changes only how loud the sound is, and never its pitches, its timing or its bubbles.
+16. Carrying on a turn with `keep` never changes my direction or speed, unless I say so.
 
 ## Other rules
 - A mirror reverses every turn, somersaults too.

@@ -1,5 +1,5 @@
 // Reads a routine such as "two cartwheels, a pirouette and a sudden stop".
-import ./fluid { max_speed, ticks_per_second, turn_per_second }
+import ./fluid { Speed, max_speed, ticks_per_second, turn_per_second }
 import ./routine { Move, Turn }
 import ./tuning { Axis }
 import ./words { Action, Direction, Pace, Token, UnknownWord }
@@ -28,10 +28,10 @@ pub table Problem | advice: Str {
 pub data Mistake { problem: Problem, text: Text }
 
 // A sudden stop is a fast one, and a gentle stop is a slow one.
-table turns_per_second(pace: Pace) -> F64 {
-  :slow   => 0.5
-  :normal => 1.0
-  :fast   => 2.0
+table speed_at(pace: Pace) -> Speed {
+  :slow   => turn_per_second / 2
+  :normal => turn_per_second
+  :fast   => 2 * turn_per_second
 }
 
 table ease_ticks(pace: Pace) -> Int {
@@ -50,6 +50,7 @@ data Phrase {
   direction: Direction? = none,
   pace: Pace? = none,
   time: Time? = none,
+  keeps: Bool = false,  // Whether "keep" is among its words.
 }
 
 fn set_once<T>(edit slot: T?, take value: T) {
@@ -106,6 +107,7 @@ fn read_phrase(tokens: [Token]) -> Phrase {
   var phrase = Phrase {}, rest = Deque<words.Word>()
   for at, token in tokens {
     if ends_in_a_rate(tokens[..at + 1]) { fail Problem.rate }
+    if token.text.words().has("keep") { phrase.keeps = true }
     if token.word is not :filler { rest.push_back(token.word) }
   }
 
@@ -139,30 +141,47 @@ fn ticks_in(seconds: F64) -> Size {
   ticks.round().to_int(1, max_ticks) else fail Problem.too_long
 }
 
-fn sign(axis: Axis, direction: Direction?) -> Int {
-  way = direction else return 1
+fn sign(axis: Axis, way: Direction) -> Int {
   is_sideways = way is :left | :right
   if axis == :somersault and is_sideways { fail Problem.not_sideways }
   if axis != :somersault and not is_sideways { fail Problem.only_sideways }
   if way is :left | :forward { 1 } else { -1 }
 }
 
-fn turning(phrase: Phrase, axis: Axis, direction: Direction?) -> Move {
+fn speed_to_fit(turns: F64, seconds: F64) -> Speed {
+  claim if succeeds { result >= 0 }
+
+  (turns / seconds * F64(turn_per_second)).round().to_int(0, max_speed) else fail Problem.too_fast
+}
+
+// `before` is the turn of the move just before, unless that's a stop or a rest, or there's none.
+fn turning(phrase: Phrase, axis: Axis, direction: Direction?, before: Turn?) -> Move {
+  // Carrying on a turn changes neither its direction nor its speed, unless the phrase says so.
+  claim if succeeds and phrase.keeps and before is some(turn) and turn.axis == axis {
+    spec speed = result.speed(axis)
+    (if direction is none { speed.sign() * turn.speed.sign() >= 0 })
+      and (if turn.speed != 0 and phrase.pace is none and phrase.time?.sets_pace != true {
+        speed.abs() == turn.speed.abs()
+      })
+  }
+
+  // This gives the direction and the pace, where the phrase doesn't.
+  unsaid = match before {
+    some(turn) if phrase.keeps and turn.axis == axis and turn.speed != 0 => turn.speed
+    else => speed_at(:normal)
+  }
+
   turns = phrase.count else 1.0
-  pace = turns_per_second(phrase.pace else :normal)
-  (ticks, rate) = match phrase.time {
-    none => (ticks_in(turns / pace), pace)
-    some(time) if time.sets_pace => (ticks_in(time.seconds), turns / time.seconds)
+  pace = if phrase.pace is some(given) { speed_at(given) } else { unsaid.abs() }
+  (ticks, speed) = match phrase.time {
+    none => (ticks_in(turns / (F64(pace) / F64(turn_per_second))), pace)
+    some(time) if time.sets_pace => (ticks_in(time.seconds), speed_to_fit(turns, time.seconds))
     some(_) if phrase.count is not none => fail Problem.count_and_for
     some(time) => (ticks_in(time.seconds), pace)
   }
 
-  speed = (rate * F64(turn_per_second)).round().to_int(0, max_speed) else fail Problem.too_fast
-  Move {
-    turn: Turn { axis, speed: speed * sign(axis, direction) },
-    ticks,
-    ease_ticks: ease_ticks(:normal),
-  }
+  way = if direction is some(given) { sign(axis, given) } else { unsaid.sign() }
+  Move { turn: Turn { axis, speed: speed * way }, ticks, ease_ticks: ease_ticks(:normal) }
 }
 
 fn stop(pace: Pace) -> Move {
@@ -184,14 +203,14 @@ fn keeping_still(phrase: Phrase, least_ticks: Size) -> Move {
   Move { turn: none, ticks: eased, ease_ticks: eased }
 }
 
-fn read_move(tokens: [Token]) -> Move {
+fn read_move(tokens: [Token], before: Turn?) -> Move {
   phrase = read_phrase(without_ordinals(tokens))
   action = phrase.action else fail Problem.no_move
   if phrase.pace is not none and phrase.time?.sets_pace == true { fail Problem.pace_and_in }
   match action {
-    :turn(axis) => turning(phrase, axis, phrase.direction)
+    :turn(axis) => turning(phrase, axis, phrase.direction, before)
     :flip(_) if phrase.direction is not none => fail Problem.repeated
-    :flip(direction) => turning(phrase, :somersault, direction)
+    :flip(direction) => turning(phrase, :somersault, direction, before)
     :stop => keeping_still(phrase, 0)
     :rest => keeping_still(phrase, ticks_per_second)
   }
@@ -225,12 +244,11 @@ pub fn typed_moves(text: Str) -> List<Move> {
   for said in tokens.split_where(token => token.word == :separator) {
     if said.is_empty() { continue }
     move_text = said.map(token => token.text).join(" ")
-    var move = read_move(said) catch problem { fail Mistake { problem, text: move_text } }
+    before = moves.last()?.turn
+    var move = read_move(said, before) catch problem { fail Mistake { problem, text: move_text } }
 
     // However brief a rest is, a head that's turning needs time to stop.
-    if move.turn is none and moves.last()?.turn is not none {
-      move.ticks = max(move.ticks, move.ease_ticks)
-    }
+    if move.turn is none and before is not none { move.ticks = max(move.ticks, move.ease_ticks) }
 
     ticks += move.ticks
     if ticks > max_ticks { fail Mistake { problem: :too_long, text: move_text } }
