@@ -303,3 +303,12 @@ test "\"keep spinning\" carries on the turn before it" with scenarios {
     expect_same_run("3 fast spins right, {kept}", "3 fast spins right, {meaning}", score)
   })
 }
+
+test "\"keep spinning\" with no count or time lasts for 30 seconds" with scenarios {
+  (command, meaning, score) = each(
+    ("keep spinning steadily, then stop", "spin for 30 seconds, then stop", "48.57"),
+    ("3 spins right in 2s, keep spinning --mirror", "3 spins in 2s, 45 spins in 30s", "52.17"),
+  )
+
+  with_tool(() => expect_same_run(command, meaning, score))
+}
