@@ -309,6 +309,32 @@ test "\"keep\" carries on a turn whatever it's called, and wherever the word is"
   expect parse(text) == parse(meaning)
 }
 
+test "a kept turn lasts 30 s after anything, unless it has a count or a time" (
+  earlier: Spoken?,
+  axis: Axis,
+) {
+  before = earlier.map(said => routine_of(said)) else ""
+  for own in ["", "steadily", "slowly", "fast", way_of(axis, -1)] {
+    kept = "{before}, keep {axis.name} {own}"
+    expect parse(kept) == parse("{kept} for 30 seconds")
+  }
+
+  for (own, ticks) in [("once fast", 100), ("half slowly", 200), ("for 2s", 400), ("in 3s", 600)] {
+    expect typed_moves("{before}, keep {axis.name} {own}").last()?.ticks == ticks
+  }
+}
+
+test "a kept turn's 30 s count toward the six hours" {
+  expect typed_moves("rest for 21570s, keep spinning").sum(move => move.ticks) == max_ticks
+  expect parse("rest for 21570.005s, keep spinning") fails Mistake { problem: :too_long, .. }
+}
+
+test "\"keep\" adds nothing to a stop or a rest" {
+  before = each("", "3 fast spins right,")
+  move = each("still", "still for 3s", "stop", "sudden stop")
+  expect parse("{before} keep {move}") == parse("{before} {move}")
+}
+
 expect parse("fast spin right, keep spinning, spin").last_items(2)[0] == turn(:pirouette, 1.0, 200)
 
 // fluid.tests shows that it settles within half a minute, and slow/longest.sh saves such a file.
