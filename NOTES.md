@@ -62,6 +62,8 @@
 - A rate, such as `three times a second`, is refused, with advice to fit a count `in` a time.
 - Times are rounded to 0.005 s, which is also the shortest move. A routine lasts at most six hours,
   since a WAV can't hold much more.
+- The 30 seconds of a `keep spinning` count toward the six hours. `keep` adds nothing to a stop or a
+  rest, so `keep still` lasts for a second.
 - A routine or an option that isn't understood exits with 2 and saves nothing. A failed save exits
   with 1.
 - The coach's choice depends on my moves alone. It adds an ending only if that lowers the printed

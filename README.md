@@ -66,14 +66,14 @@ Put commas, "and" or "then" between moves. Within a move, the words can come in 
 | Which way | `left` (the default) or `right`. Somersaults go `forward` (the default) or `backward` |
 | How fast | One turn a second, or `slow` for half that, or `fast` for twice. `3 spins in 2 seconds` sets any speed up to four turns a second |
 | How long | `spin for 20 seconds`, `for 1.5s`, `for a minute` |
-| Carrying on | `keep spinning for 20 seconds` |
+| Carrying on | `keep spinning` for 30 seconds, or `keep spinning for 20 seconds` |
 | Stopping | `stop` takes 0.25 s, `sudden stop` 0.05 s and `gentle stop` 2 s, or say `stop in 5 seconds`. None is quicker than a sudden stop |
 | Keeping still | `rest` for a second, or `rest for 4 seconds` |
 
 A turn with `keep` in it carries on the move just before, if that's a turn about the same axis. So
 `3 fast spins right, keep spinning for 20 seconds` stays fast and to the right. A direction, a pace
 or an `in` of its own wins, and the other is still carried on. At the start, or after a stop, a rest
-or another axis, the usual defaults apply.
+or another axis, the usual defaults apply. With no count and no time, it lasts for 30 seconds.
 
 In `a cartwheel, then a second fast cartwheel`, `second` means "another", and the move is read as if
 that word weren't there. It means that when all three of these are so:

@@ -7,6 +7,9 @@ import ./words { Action, Direction, Pace, Token, UnknownWord }
 // A WAV holds 6 hours and 12 minutes, which leaves the chord plenty of time to settle.
 pub const max_ticks = 6 * 3600 * ticks_per_second
 
+// How long "keep spinning" goes on by itself, which is long enough for the chord to heal.
+const keeping_ticks = 30 * ticks_per_second
+
 pub table Problem | advice: Str {
   empty           | "describe a routine, such as \"two cartwheels and a sudden stop\""
   unknown_word    | "the words to use are cartwheel, somersault, pirouette, stop, rest, left, right, forward, backward, slow, fast, numbers, and \"for\" or \"in\" so many seconds"
@@ -174,6 +177,7 @@ fn turning(phrase: Phrase, axis: Axis, direction: Direction?, before: Turn?) -> 
   turns = phrase.count else 1.0
   pace = if phrase.pace is some(given) { speed_at(given) } else { unsaid.abs() }
   (ticks, speed) = match phrase.time {
+    none if phrase.keeps and phrase.count is none => (keeping_ticks, pace)
     none => (ticks_in(turns / (F64(pace) / F64(turn_per_second))), pace)
     some(time) if time.sets_pace => (ticks_in(time.seconds), speed_to_fit(turns, time.seconds))
     some(_) if phrase.count is not none => fail Problem.count_and_for
