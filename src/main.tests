@@ -312,3 +312,25 @@ test "\"keep spinning\" with no count or time lasts for 30 seconds" with scenari
 
   with_tool(() => expect_same_run(command, meaning, score))
 }
+
+test "a rate is refused with the same advice, whatever fraction its time has" with scenarios {
+  routine = each(
+    "spin 10 times a minute",
+    "spin 10 times a half minute",
+    "spin three times a half second",
+    "spin twice a quarter of a minute",
+    "spin 10 times half a minute",
+    "spin 10 a half minute",
+  )
+
+  advice = "to set a speed, fit a count \"in\" a time, such as \"6 spins in 2 seconds\""
+  with_tool(() => {
+    expect run_command(routine)
+      == CommandResult { exit_code: 2, stderr: "dizzy: can't do \"{routine}\": {advice}\n" }
+    expect read_file_bytes("dizzy.wav") is none
+  })
+}
+
+test "a count \"in\" a fraction of a time isn't a rate" with scenarios {
+  with_tool(() => expect_same_run("spin 10 times in a half minute", "10 spins in 30s", "44.26"))
+}
