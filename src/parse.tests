@@ -100,6 +100,55 @@ test "a count never becomes part of the time that follows it" {
   expect parse(text) fails Mistake { problem: :rate, .. }
 }
 
+type SmallWord = a | an | the | to | of | do | times | keep | stand | steady | steadily
+
+fn spelled(small: [SmallWord]) -> Text { small.map(word => word.name).join(" ") }
+
+// Numbers, fractions and multiples, and the small words that go between them.
+const amounts: List<Text> = [
+  "half", "quarter", "quarters", "double", "triple", "three", "0.5", "two and a half", "a", "of",
+]
+
+type AmountIndex = Int where 0 <= it < 10
+
+test "any time that follows a count is refused as a rate" (
+  small: List<SmallWord>,
+  amount: List<AmountIndex>,
+) {
+  time = "{spelled(small)} {amount.map(index => amounts[index]).join(" ")}"
+  for count in ["10 times", "double times", "once", "twice", "10 a", "two and a half an"] {
+    for unit in ["s", "second", "minutes", "hour"] {
+      rate = "{count} {time} {unit}"
+      for text in ["spin {rate}", "{rate} spin", "flip, spin right for {rate}", "rest {rate}"] {
+        expect parse(text) fails Mistake { problem: :rate, .. }
+      }
+    }
+  }
+}
+
+test "\"for\" or \"in\" parts a count from a time, and a time by itself is no rate" {
+  (time, ticks) = each(
+    ("a half minute", 6000),
+    ("half a minute", 6000),
+    ("one half a minute", 6000),
+    ("three quarters of a minute", 9000),
+    ("0.25 of a minute", 3000),
+    ("two and a half minutes", 30_000),
+    ("a double minute", 24_000),
+  )
+
+  for text in ["spin {time}", "spin for {time}", "{time} spin"] {
+    expect first_move(text) == turn(:pirouette, 1.0, ticks)
+  }
+
+  for count in ["2 times", "twice"] {
+    expect parse("spin {count} in {time}") == parse("2 spins in {ticks / 200}s")
+    expect parse("spin in {time} {count}") == parse("2 spins in {ticks / 200}s")
+    expect parse("spin {count} for {time}") fails Mistake { problem: :count_and_for, .. }
+    expect parse("spin {count}, {time} spin") == parse("2 spins, spin for {time}")
+  }
+}
+
 test "part of a second is still a time" {
   time = each("half a second", "a half second", "0.5 of a second", "two quarters of a second")
   expect first_move("spin {time}") == turn(:pirouette, 1.0, 100)
