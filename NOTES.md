@@ -32,6 +32,7 @@
     for byte.
 15. The volume changes only how loud the sound is, and never its pitches, its timing or its bubbles.
 16. Carrying on a turn with `keep` never changes my direction or speed, unless I say so.
+17. A rate is always refused, and never read as a time.
 
 ## Other rules
 - A mirror reverses every turn, somersaults too.
@@ -59,7 +60,9 @@
   After `once` or `twice`, it does so only if the fraction has no move of its own. It never does
   across a `second`, so `spin 2 and a second half flip` is two moves.
 - A comma between digits, as in `1,5` or `1,000`, is refused.
-- A rate, such as `three times a second`, is refused, with advice to fit a count `in` a time.
+- The small words are `a`, `an`, `the`, `to`, `of`, `do`, `times`, `keep`, `stand`, `steady` and
+  `steadily`. A number makes a rate only if its `a` or `an` comes straight after it, so `0.5 of a
+  second` is a time. So is `two and a half minutes`, whose `a` is part of the number.
 - Times are rounded to 0.005 s, which is also the shortest move. A routine lasts at most six hours,
   since a WAV can't hold much more.
 - The 30 seconds of a `keep spinning` count toward the six hours. `keep` adds nothing to a stop or a

@@ -86,6 +86,11 @@ Anywhere else it's a time, as in `wait a second`, `a half second spin` and `a se
 cartwheels`, and a rate such as `spin three times a second` is refused. The rule is only for that one
 word: `seconds`, `minute` and `hour` are always times, so `a spin a minute` spins for a minute.
 
+**A rate is refused,** with advice to fit the count `in` a time. A time is a rate, whatever fraction
+or multiple it has, if it follows `times`, `once`, `twice`, or a number and `a` or `an`, with only
+small words between. `for` and `in` aren't small words. So `spin 10 times a half minute` is refused,
+and `spin 10 times in a half minute` isn't.
+
 ## Options
 | Option | Meaning |
 |-|-|

@@ -77,13 +77,25 @@ fn read_amount(edit rest: Deque<words.Word>) -> F64? {
   amount
 }
 
-// Whether these words end in something like "twice a second", which without its filler words would
-// read as "two seconds".
-fn ends_in_a_rate(tokens: [Token]) -> Bool {
-  tokens.last_items(3) is [count, article, unit]
-    and (count.word is :number(_) or count.text == "times")
-    and article.text is "a" | "an"
-    and unit.word is :unit(_)
+// Whether these words end as the count of a rate does, such as "ten times", "twice" or "ten a".
+fn ends_in_a_count(tokens: [Token]) -> Bool {
+  tokens.last()?.text is some("times" | "once" | "twice")
+    or tokens.last_items(2) is [count, article]
+      and count.word is :number(_)
+      and article.text is "a" | "an"
+}
+
+// Whether a time follows such a count, as in "twice a half second". Without its filler words, that
+// would read as "two half seconds".
+fn has_a_rate(tokens: [Token]) -> Bool {
+  var follows_a_count = false
+  for at, token in tokens {
+    if follows_a_count and token.word is :unit(_) { return true }
+    if token.word is not :filler | :number(_) | :factor(_) { follows_a_count = false }
+    if ends_in_a_count(tokens[..at + 1]) { follows_a_count = true }
+  }
+
+  false
 }
 
 // Whether a "second" between these words, and before the move's name, is a time.
@@ -107,9 +119,10 @@ fn without_ordinals(tokens: [Token]) -> List<Token> {
 }
 
 fn read_phrase(tokens: [Token]) -> Phrase {
+  if has_a_rate(tokens) { fail Problem.rate }
+
   var phrase = Phrase {}, rest = Deque<words.Word>()
-  for at, token in tokens {
-    if ends_in_a_rate(tokens[..at + 1]) { fail Problem.rate }
+  for token in tokens {
     if token.text.words().has("keep") { phrase.keeps = true }
     if token.word is not :filler { rest.push_back(token.word) }
   }
