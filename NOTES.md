@@ -33,6 +33,7 @@
 15. The volume changes only how loud the sound is, and never its pitches, its timing or its bubbles.
 16. Carrying on a turn with `keep` never changes my direction or speed, unless I say so.
 17. A rate is always refused, and never read as a time.
+18. Ctrl-C leaves my folder as it was, or with the whole new WAV.
 
 ## Other rules
 - A mirror reverses every turn, somersaults too.
@@ -69,6 +70,8 @@
   rest, so `keep still` lasts for a second.
 - A routine or an option that isn't understood exits with 2 and saves nothing. A failed save exits
   with 1.
+- A signal that the run was started ignoring, as under `nohup`, is still ignored. `kill -9` can leave
+  a hidden, part-written file, which the next save of that name removes.
 - The coach's choice depends on my moves alone. It adds an ending only if that lowers the printed
   score, and keeps the finished routine within six hours. The usual stop doesn't count toward them,
   just as it doesn't in a routine that I type.

@@ -114,6 +114,9 @@ the highest volume that fits:
 That depends on the sound. The default resting chord has room for 291, and a wild routine for about
 190. Above 109, a run takes about twice as long, since it has to find the sound's peak first.
 
+**Ctrl-C,** a plain `kill` or closing the terminal ends the run within a second, by that signal, and
+with no score. Your folder is left as it was, or with the whole new WAV.
+
 ## What's proved, and what's tested
 The proofs hold for every routine, tuning, gurgle, seed and volume. They start from your moves and
 options as the program read them, and end at the WAV's bytes. That your words are read as you meant
@@ -188,6 +191,7 @@ src/promises.stet.
   line, that the `Coach` and `Par` lines show the coach's words and scores, and that the volume
   changes none of them.
 - The message and the exit code for a refused volume.
+- That Ctrl-C and the like end the run at once, and leave nothing behind.
 - Reading the routine and the options, the rest of the WAV's header, saving the file, and that a
   second run gives the same file.
 

@@ -1,6 +1,7 @@
 // The command: it reads a routine, and saves the sound.
 import cli
 import io
+import sockets { Signals }
 import system
 import ./coach { advise }
 import ./ears
@@ -8,6 +9,7 @@ import ./gurgle { Gurgle, Percent }
 import ./parse { Mistake, parse }
 import ./report { report }
 import ./routine
+import ./saving { Sound, save }
 import ./song
 import ./tuning { Chord, Root, Tuning }
 import ./volume { Volume }
@@ -79,8 +81,13 @@ fn main() -> u8 {
   }
 
   out: Path? = if options.out is some(named) { named.path() } else { "dizzy.wav" }
-  io.save_or_print(out, add => song.write(tumbled, tuning, gurgle, options.volume, add)) catch e {
+  received = save(out, Sound(tumbled, tuning, gurgle, options.volume)) catch e {
     return io.report(1, "dizzy: {e}")
+  }
+
+  if received is some(signal) {
+    Signals.exit_with_signal(signal)
+    return signal.exit_code()
   }
 
   // The score mustn't end up in a WAV that's printed.

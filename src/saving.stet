@@ -1,0 +1,55 @@
+// Saves or prints the WAV, so that a signal leaves no part-written file behind.
+import io
+import sockets
+import tasks
+import unix { SignalKind }
+import ./ears { Ears }
+import ./gurgle { Gurgle }
+import ./song { fits_in_a_wav, is_unclipped }
+import ./tuning { Tuning }
+import ./volume { Volume }
+
+// A sound whose volume has been checked.
+pub type Sound { ears: read Ears, tuning: Tuning, gurgle: Gurgle, volume: Volume }
+  claim if fits_in_a_wav(@ears) { is_unclipped(@ears, @tuning, @gurgle, @volume) }
+
+pub fn Sound.new(ears: Ears, tuning: Tuning, gurgle: Gurgle, volume: Volume) -> Sound {
+  proved require if fits_in_a_wav(ears) { is_unclipped(ears, tuning, gurgle, volume) }
+
+  Sound { ears, tuning, gurgle, volume }
+}
+
+fn Sound.write<E>(self, add: fn([u8]) fails E) { song.write(@ears, @tuning, @gurgle, @volume, add) }
+
+// Ctrl-C, a plain kill and a closed terminal.
+const interruptions: List<SignalKind> = [:int, :term, :hup]
+
+// A signal has to end the run within a second, even if the disk is stuck.
+const tidying_time = 900ms
+
+// Whether this is standard output, a pipe or a device. If it can't be looked at, the save says why.
+fn is_stream(out: Path?) -> Bool {
+  path = out else return true
+  found = io.stat(path) catch _ { return false }
+  found is some(stat) and stat.kind != :file
+}
+
+// Saves the sound, or prints it if `out` is none. If that's interrupted, the old file or the whole
+// new one is left, and this returns the signal, which the program then has to end by.
+pub fn save(out: Path?, sound: Sound) -> SignalKind? {
+  // A stream leaves nothing to remove, and may be stuck for good, so a signal is left to end it.
+  if is_stream(out) {
+    io.save_or_print(out, add => sound.write(add))
+    return none
+  }
+
+  (_, received) = sockets.until_signal(interruptions, tidying_time, () => {
+    io.save_or_print(out, add => sound.write(piece => {
+      // Writing to a file doesn't wait, so it would never notice the signal by itself.
+      if not tasks.yield_now() { fail io.Error { path: "", reason: :canceled } }
+      add(piece)
+    })) catch io.Error { reason: :canceled, .. } {}
+  })
+
+  received
+}
