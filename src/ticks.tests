@@ -6,6 +6,7 @@ import ./fluid { ticks_per_second, turn_per_second }
 import ./gurgle { Gurgle }
 import ./listen { record_until, second, start }
 import ./parse { parse }
+import ./samples { Spoken, routine_of }
 import ./timing { tick_frames }
 import ./tuning { Axis, Tuning }
 
@@ -87,4 +88,11 @@ test "with a stepped pitch, the model matches the WAV" {
 test "the hardest stop's ticks are as loud as README.md says" {
   (root, told) = each((55, 69.0), (220, 69.0), (880, 69.0))
   expect (decibels_down(hardest_stop, Tuning { root }, 30, :gliding) - told).abs() < 0.05
+}
+
+test "no routine's ticks are louder than README.md allows, in any tuning" (
+  said: Spoken,
+  tuning: Tuning,
+) {
+  expect decibels_down(routine_of(said), tuning, 0, :gliding) > 69.0
 }
