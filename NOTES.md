@@ -1,10 +1,6 @@
 # Notes
 
 ## Open questions
-- **What should happen at a volume that would clip?** `--volume` goes up to 400, but 16 bits hold
-  the default resting chord only up to 291%, and `3 spins` up to 247%. Rule 6 comes first, so such a
-  run is refused, and says how loud that sound can be. Squashing the peaks would break rule 15, and
-  saving a softer file wouldn't give the percent that I asked for.
 - **What should `keep` carry on from a move that's too short to reach its speed?** The head takes a
   quarter of a second to ease into a turn. For now `keep` takes the direction and the speed that the
   move asked for, so `0.1 fast spins right, keep spinning` ends up fast, and doesn't hold the 0.4
@@ -29,11 +25,12 @@
 13. If I write every turn the other way, the coach gives the same counter-turns the other way, so my
     ears swap exactly.
 14. Without `--volume`, or with `--volume 100`, I get just what I got before there was a volume, byte
-    for byte.
+    for byte. That gives way only for a turn with `keep` in it, and for a rate.
 15. The volume changes only how loud the sound is, and never its pitches, its timing or its bubbles.
 16. Carrying on a turn with `keep` never changes my direction or speed, unless I say so.
 17. A rate is always refused, and never read as a time.
 18. Ctrl-C leaves my folder as it was, or with the whole new WAV.
+19. A volume that would clip is refused.
 
 ## Other rules
 - A mirror reverses every turn, somersaults too.
@@ -48,8 +45,8 @@
 - The head takes a quarter of a second to ease into each turn, while it eases out of the one before.
   So a count of turns is nominal, and a sudden stop cuts the last one a little short.
 - No stop is quicker than a sudden one. `stop in 0.005s` takes 0.05 s, since it would click.
-- The ticks of the hardest stop, about 69 dB below full scale at `--volume 100`, are too faint to
-  count as clicks. They grow and shrink with the rest of the sound.
+- The ticks don't count as clicks, and mustn't grow past the figures in README.md. At the default
+  root, those of `120 spins in 30s, sudden stop` peak about 43 dB below full scale.
 - A stop or a rest always brings the head to a halt. After a turn, `rest for 0.1s` takes the 0.25 s
   that stopping does, and `gentle stop for 1s` takes 2 s.
 - A routine that ends with the head moving gets an ordinary stop.

@@ -117,6 +117,26 @@ That depends on the sound. The default resting chord has room for 291, and a wil
 **Ctrl-C,** a plain `kill` or closing the terminal ends the run within a second, by that signal, and
 with no score. Your folder is left as it was, or with the whole new WAV.
 
+## The ticks
+A note's pitch changes in steps, every 0.005 s, and a violent move makes those steps into ticks.
+They don't count as clicks. They're 6 dB louder for each octave that the root goes up, and they grow
+and shrink with `--volume`. Here's where they peak at `--volume 100`, in dB below full scale:
+
+| `--root` | `120 spins in 30s, sudden stop` | A wild shake, and then that stop |
+|-|-|-|
+| 55, the lowest | 55.5 | 50.0 |
+| 220, the default | 43.4 | 37.8 |
+| 880, the highest | 31.1 | 26.3 |
+
+**To measure them,** src/ticks.tests makes the WAV with `--gurgle 0` and the major chord, and
+subtracts a model of the same sound whose pitch glides. The figure is the largest sample that's
+left, in either ear, against 32,767: during the 0.05 s stop, or during the whole shake. The glide is
+a Catmull-Rom curve through each note's phase at every 0.005 s, and another curve can give a few dB
+less. With a stepped pitch, the model matches the WAV to about a step.
+
+The peak depends on where the wave is as the head stops, so the same stop at another moment can be
+nearly 4 dB louder than the first column.
+
 ## What's proved, and what's tested
 The proofs hold for every routine, tuning, gurgle, seed and volume. They start from your moves and
 options as the program read them, and end at the WAV's bytes. That your words are read as you meant
@@ -146,7 +166,7 @@ src/promises.stet.
   bubble, even if you're still spinning.
 - A note is made in pieces of 0.005 s. Its wave, its loudness and its bubble carry on from one piece
   to the next without a jump, and a bubble starts from silence. That rules out some causes of
-  clicks, but not all, nor the faint ticks that are described below.
+  clicks, but not all, nor the ticks that are described above.
 
 **Proved of the fluid and the head:**
 - The two ears' fluid always moves in exactly opposite ways.
@@ -174,13 +194,14 @@ src/promises.stet.
   check that no single counter-turn or change of 0.01 does better, how it breaks ties, which axes it
   uses, that you're dizzy for under 4 s, that it takes under two seconds, and that it plans within
   six hours.
-- That nothing clicks, apart from faint ticks. A note's pitch changes in steps, and in a sudden stop
-  from top speed those leave ticks about 69 dB below full scale. They lie below the pitches that
-  the tests search. The tests look for sound above the music's highest pitch, in generated
-  routines and tunings, and in the hardest stops and shaking at the lowest and highest roots. They
-  would find a jump 70 dB below full scale at the lowest root, but only 53 dB at the highest, or
-  62 dB there without bubbles. A bubble's shape is checked by itself, at any pitch. All of this is
-  at `--volume 100`, and the ticks grow and shrink with the rest of the sound.
+- That nothing clicks, apart from the ticks. The tests look for sound above the music's highest
+  pitch, in generated routines and tunings, and in the hardest stops and shaking at the lowest and
+  highest roots. They would find a jump 70 dB below full scale at the lowest root, but only 53 dB at
+  the highest, or 62 dB there without bubbles. A bubble's shape is checked by itself, at any pitch.
+  All of this is at `--volume 100`.
+- How loud the ticks are. The tests hold each figure in their table to 0.1 dB. They also keep the
+  ticks of generated routines, in any tuning, at least 36 dB down at the default root, and 6 dB less
+  for each octave up.
 - What the chord sounds like: its notes, that their own waves aren't clipped, that it's audible at
   all, the fades, the throb, the swell of a disturbed note, and the bubbles. Silence would satisfy
   the proofs about samples.

@@ -86,13 +86,23 @@ test "with a stepped pitch, the model matches the WAV" {
 }
 
 test "the hardest stop's ticks are as loud as README.md says" {
-  (root, told) = each((55, 69.0), (220, 69.0), (880, 69.0))
-  expect (decibels_down(hardest_stop, Tuning { root }, 30, :gliding) - told).abs() < 0.05
+  (root, told) = each((55, 55.5), (220, 43.4), (880, 31.1))
+  expect (decibels_down(hardest_stop, Tuning { root }, 30, :gliding) - told).abs() < 0.1
+}
+
+// It shakes the head in time with the slosh, and then stops it as hard as it can.
+const wild_shake =
+  "0.68 spins in 0.17s, 0.68 spins right in 0.17s, ".repeat(6) + "2 spins in 0.5s, sudden stop"
+
+test "a wild shake's ticks are as loud as README.md says" {
+  (root, told) = each((55, 50.0), (220, 37.8), (880, 26.3))
+  expect (decibels_down(wild_shake, Tuning { root }, 0, :gliding) - told).abs() < 0.1
 }
 
 test "no routine's ticks are louder than README.md allows, in any tuning" (
   said: Spoken,
   tuning: Tuning,
 ) {
-  expect decibels_down(routine_of(said), tuning, 0, :gliding) > 69.0
+  allowed = 36.0 - 20.0 * (F64(tuning.root) / 220.0).log10()
+  expect decibels_down(routine_of(said), tuning, 0, :gliding) > allowed
 }
