@@ -176,6 +176,9 @@ src/promises.stet.
   first 0.005 s, slosh adds about half to the pull.
 - Every stop or rest leaves the head still, and every routine ends with one. No move eases in over
   less than 0.05 s.
+- A turn with `keep` never reverses the turn that it carries on, unless it gives a direction, and has
+  just that turn's speed, unless it gives a pace or an `in`. Finding the word `keep` and the turn
+  before it is only tested, as are its 30 seconds.
 
 **Proved of the score,** in src/report.stet:
 - Your head has stopped for good by 0.005 s after the score.
@@ -212,6 +215,7 @@ src/promises.stet.
   line, that the `Coach` and `Par` lines show the coach's words and scores, and that the volume
   changes none of them.
 - The message and the exit code for a refused volume.
+- That a rate is refused.
 - That Ctrl-C and the like end the run at once, and leave nothing behind.
 - Reading the routine and the options, the rest of the WAV's header, saving the file, and that a
   second run gives the same file.
