@@ -39,11 +39,30 @@ test "a bad routine is explained, and nothing is saved" with scenarios {
   })
 }
 
+test "a routine of over six hours is refused, and nothing is saved" with scenarios {
+  with_tool(() => {
+    expect run_command("rest for 21571 seconds, keep spinning") == CommandResult {
+      exit_code: 2,
+      stderr: "dizzy: can't do \"keep spinning\": a WAV has no room for a routine of over six hours\n",
+    }
+
+    expect read_file_bytes("dizzy.wav") is none
+  })
+}
+
 test "--mirror is the same as writing each turn the other way" with scenarios {
   with_tool(() => {
     expect run_command("cartwheel, backflip, half spin right --mirror -o a.wav").exit_code == 0
     expect run_command("cartwheel right, frontflip, half spin left -o b.wav").exit_code == 0
     expect read_file_bytes("a.wav") == read_file_bytes("b.wav")
+  })
+}
+
+test "with --mirror, the turn that helps is typed the way that the fluid swirls" with scenarios {
+  with_tool(() => {
+    expect run_command("3 spins --mirror").stderr.contains("swirling right")
+    expect_same_run("3 spins, 1 spin left --mirror", "3 spins right, 1 spin right", "20.81")
+    expect_same_run("3 spins, 1 spin right --mirror", "3 spins right, 1 spin left", "16.13")
   })
 }
 
@@ -115,11 +134,14 @@ test "an option that's just out of range is refused, and nothing is saved" with 
 }
 
 test "a failed save is reported, and there's no score" with scenarios {
+  routine = each("rest", "3 spins")
   with_tool(() => {
-    expect run_command("rest -o missing/out.wav") == CommandResult {
+    expect run_command("{routine} -o missing/a.wav") == CommandResult {
       exit_code: 1,
-      stderr: "dizzy: \"missing/out.wav\": no such file or folder\n",
+      stderr: "dizzy: \"missing/a.wav\": no such file or folder\n",
     }
+
+    expect read_file_bytes("missing/a.wav") is none and read_file_bytes("dizzy.wav") is none
   })
 }
 
@@ -223,6 +245,7 @@ test "--volume scales the same run's sound, and changes nothing else" with scena
     ("3 spins", 50, "19.10"),
     ("two cartwheels, a pirouette and a sudden stop --mirror", 150, "16.94"),
     ("3 spins --coach --chord minor", 120, "1.85"),
+    ("3 fast spins right, keep spinning --coach", 150, "36.88"),
     ("3 spins --par", 100, "6.55"),
     ("stand still for 5 seconds", 1, "steady"),
     ("half a spin --par --root 880 --gurgle 100 --seed 7", 200, "Par"),
@@ -256,6 +279,7 @@ test "a volume that would clip is refused, and the last file is left alone" with
   (command, limit) = each(
     ("rest --volume 292", 291),
     ("rest --volume 400 -o -", 291),
+    ("3 spins --volume 248", 247),
     ("3 spins --volume 248 --par", 247),
     ("3 spins --volume 248 --mirror", 247),
     ("3 spins --volume 240 --coach --chord minor", 232),
@@ -311,6 +335,15 @@ test "\"keep spinning\" with no count or time lasts for 30 seconds" with scenari
   )
 
   with_tool(() => expect_same_run(command, meaning, score))
+}
+
+test "\"keep\" carries on the speed that was asked for, even if it wasn't reached" with scenarios {
+  (before, kept, meaning, score) = each(
+    ("0.1 fast spins right", "keep spinning", "fast spin right for 30s", "51.38"),
+    ("3 fast spins right, 0 spins in 0.1s", "keep spinning for 2s", "spin left for 2s", "7.72"),
+  )
+
+  with_tool(() => expect_same_run("{before}, {kept}", "{before}, {meaning}", score))
 }
 
 test "a rate is refused with the same advice, whatever fraction its time has" with scenarios {
