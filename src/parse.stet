@@ -2,7 +2,7 @@
 import ./fluid { Speed, max_speed, ticks_per_second, turn_per_second }
 import ./routine { Move, Turn }
 import ./tuning { Axis }
-import ./words { Action, Direction, Pace, Token, UnknownWord }
+import ./words { Action, Direction, Pace, Word }
 
 // A WAV holds 6 hours and 12 minutes, which leaves the chord plenty of time to settle.
 pub const max_ticks = 6 * 3600 * ticks_per_second
@@ -62,7 +62,7 @@ fn set_once<T>(edit slot: T?, take value: T) {
 }
 
 // Reads an amount such as "3", "half" or "three quarters" from the start of `rest`, if it has one.
-fn read_amount(edit rest: Deque<words.Word>) -> F64? {
+fn read_amount(edit rest: Deque<Word>) -> F64? {
   var amount: F64? = none
   if rest.first() is some(:number(value)) {
     amount = value
@@ -77,54 +77,54 @@ fn read_amount(edit rest: Deque<words.Word>) -> F64? {
   amount
 }
 
-// Whether these words end as the count of a rate does, such as "ten times", "twice" or "ten a".
-fn ends_in_a_count(tokens: [Token]) -> Bool {
-  tokens.last()?.text is some("times" | "once" | "twice")
-    or tokens.last_items(2) is [count, article]
-      and count.word is :number(_)
-      and article.text is "a" | "an"
+// Whether these words end as the count of a rate does, such as "ten times" or "ten a".
+fn ends_in_a_count(said: [Word]) -> Bool {
+  said.last() is some(:small(:times)) or said.last_items(2) is [:number(_), :small(:article)]
 }
 
-// Whether a time follows such a count, as in "twice a half second". Without its filler words, that
+// Whether a time follows such a count, as in "twice a half second". Without its small words, that
 // would read as "two half seconds".
-fn has_a_rate(tokens: [Token]) -> Bool {
+fn has_a_rate(said: [Word]) -> Bool {
   var follows_a_count = false
-  for at, token in tokens {
-    if follows_a_count and token.word is :unit(_) { return true }
-    if token.word is not :filler | :number(_) | :factor(_) { follows_a_count = false }
-    if ends_in_a_count(tokens[..at + 1]) { follows_a_count = true }
+  for at, word in said {
+    if follows_a_count and word is :unit(_) { return true }
+    if word is not :small(_) | :number(_) | :factor(_) { follows_a_count = false }
+    if ends_in_a_count(said[..at + 1]) { follows_a_count = true }
   }
 
   false
 }
 
 // Whether a "second" between these words, and before the move's name, is a time.
-fn second_is_a_time(before: [Token], after: [Token]) -> Bool {
-  previous = before.last_where(token => token.word is not :filler)
-  previous?.word is some(:number(_) | :factor(_) | :for_time | :in_time)
-    or after.first()?.text == "of"
+fn second_is_a_time(before: [Word], after: [Word]) -> Bool {
+  previous = before.last_where(word => word is not :small(_))
+  previous is some(:number(_) | :factor(_) | :for_time | :in_time)
+    or after.first() is some(:small(:of))
 }
 
-// Returns a move's words without any "second" that means "another", as in "a second cartwheel".
-fn without_ordinals(tokens: [Token]) -> List<Token> {
-  name_at = tokens.find_where(token => token.word is :action(_)) else return tokens
-  var kept = List<Token>()
-  for at, token in tokens[..name_at] {
-    if token.text != "second" or second_is_a_time(tokens[..at], tokens[at + 1..]) {
-      kept.push(token)
+// Makes a unit of each "second" that's a time, and drops each that means "another", as in "a second
+// cartwheel".
+fn resolve_seconds(said: [Word]) -> List<Word> {
+  name_at = said.find_where(word => word is :action(_))
+  var resolved = List<Word>()
+  for at, word in said {
+    is_before_name = name_at is some(name) and at < name
+    if word is not :second {
+      resolved.push(word)
+    } else if not is_before_name or second_is_a_time(said[..at], said[at + 1..]) {
+      resolved.push(:unit(1.0))
     }
   }
 
-  kept + tokens[name_at..]
+  resolved
 }
 
-fn read_phrase(tokens: [Token]) -> Phrase {
-  if has_a_rate(tokens) { fail Problem.rate }
+fn read_phrase(said: [Word]) -> Phrase {
+  if has_a_rate(said) { fail Problem.rate }
 
-  var phrase = Phrase {}, rest = Deque<words.Word>()
-  for token in tokens {
-    if token.text.words().has("keep") { phrase.keeps = true }
-    if token.word is not :filler { rest.push_back(token.word) }
+  var phrase = Phrase { keeps: said.has(:small(:keep)) }, rest = Deque<Word>()
+  for word in said {
+    if word is not :small(_) { rest.push_back(word) }
   }
 
   while not rest.is_empty() {
@@ -220,8 +220,8 @@ fn keeping_still(phrase: Phrase, least_ticks: Size) -> Move {
   Move { turn: none, ticks: eased, ease_ticks: eased }
 }
 
-fn read_move(tokens: [Token], before: Turn?) -> Move {
-  phrase = read_phrase(without_ordinals(tokens))
+fn read_move(said: [Word], before: Turn?) -> Move {
+  phrase = read_phrase(resolve_seconds(said))
   action = phrase.action else fail Problem.no_move
   if phrase.pace is not none and phrase.time?.sets_pace == true { fail Problem.pace_and_in }
   match action {
@@ -256,19 +256,19 @@ pub fn with_stop(typed: [Move]) -> List<Move> {
 pub fn typed_moves(text: Str) -> List<Move> {
   claim if succeeds { not result.is_empty() and routine.stops_are_whole(result) }
 
-  tokens = words.tokens(text) catch e { fail Mistake { problem: :unknown_word, text: e.text } }
+  clauses = words.clauses(text) catch e { fail Mistake { problem: :unknown_word, text: e.text } }
   var moves = List<Move>(), ticks = 0
-  for said in tokens.split_where(token => token.word == :separator) {
-    if said.is_empty() { continue }
-    move_text = said.map(token => token.text).join(" ")
+  for clause in clauses {
     before = moves.last()?.turn
-    var move = read_move(said, before) catch problem { fail Mistake { problem, text: move_text } }
+    var move = read_move(clause.words, before) catch problem {
+      fail Mistake { problem, text: clause.text }
+    }
 
     // However brief a rest is, a head that's turning needs time to stop.
     if move.turn is none and before is not none { move.ticks = max(move.ticks, move.ease_ticks) }
 
     ticks += move.ticks
-    if ticks > max_ticks { fail Mistake { problem: :too_long, text: move_text } }
+    if ticks > max_ticks { fail Mistake { problem: :too_long, text: clause.text } }
     moves.push(move)
   }
 

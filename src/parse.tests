@@ -100,9 +100,14 @@ test "a count never becomes part of the time that follows it" {
   expect parse(text) fails Mistake { problem: :rate, .. }
 }
 
-type SmallWord = a | an | the | to | of | do | times | keep | stand | steady | steadily
+type SmallSpelling = a | an | the | to | of | do | times | keep | stand | steady | steadily
 
-fn spelled(small: [SmallWord]) -> Text { small.map(word => word.name).join(" ") }
+fn spelled(small: [SmallSpelling]) -> Text { small.map(word => word.name).join(" ") }
+
+test "a small word says nothing by itself" {
+  place = each("# 2 fast spins", "2 # fast spins", "2 fast spins #", "1.5 and # half fast spins")
+  expect parse(place.replace("#", each(SmallSpelling.all).name)) == parse("2 fast spins")
+}
 
 // Numbers, fractions and multiples, and the small words that go between them.
 const amounts: List<Text> = [
@@ -112,7 +117,7 @@ const amounts: List<Text> = [
 type AmountIndex = Int where 0 <= it < 10
 
 test "any time that follows a count is refused as a rate" (
-  small: List<SmallWord>,
+  small: List<SmallSpelling>,
   amount: List<AmountIndex>,
 ) {
   time = "{spelled(small)} {amount.map(index => amounts[index]).join(" ")}"
