@@ -1,10 +1,10 @@
 // Finishes a routine with the counter-turns that quiet it soonest.
 import ./ears { tumble }
 import ./ending { in_words, moves_of }
-import ./parse { parse, typed_moves, usual_stop, with_stop }
+import ./parse { parse, typed_moves }
 import ./rehearsal { Times, are_times_of }
 import ./report { Seconds, score }
-import ./routine { Move }
+import ./routine { Move, usual_stop, with_stop }
 import ./search { best_plan }
 
 pub data Advice {

@@ -1,10 +1,8 @@
 // The counter-turns that the coach may finish a routine with, as moves and as words.
 import ./fluid { ticks_per_second, turn_per_second }
-import ./parse { max_ticks, usual_stop }
 import ./report { direction }
-import ./routine { Move, Turn }
+import ./routine { Move, Pace, max_ticks }
 import ./tuning { Axis }
-import ./words { Pace }
 
 // In hundredths of a turn. Each takes at least a tick, so six hours hold no more than this.
 pub type Count = Int where 1 <= it <= max_ticks
@@ -14,22 +12,18 @@ pub data CounterTurn { axis: Axis, is_positive: Bool, pace: Pace, count: Count }
 
 pub type Ending = List<CounterTurn>
 
-pub table ticks_per_hundredth(pace: Pace) -> Int {
-  :slow   => 4
-  :normal => 2
-  :fast   => 1
+pub fn ticks_per_hundredth(pace: Pace) -> Int {
+  // It's exact at every pace, so a counter-turn's time needs no rounding.
+  claim 100 * result * pace.speed == turn_per_second * ticks_per_second
+
+  turn_per_second / 100 * ticks_per_second / pace.speed
 }
 
 pub fn CounterTurn.ticks(self) -> Size { @count * ticks_per_hundredth(@pace) }
 
 // The move that its words are read as.
 pub fn CounterTurn.move(self) -> Move {
-  speed = turn_per_second / 100 * ticks_per_second / ticks_per_hundredth(@pace)
-  Move {
-    turn: Turn { axis: @axis, speed: if @is_positive { speed } else { -speed } },
-    ticks: @ticks(),
-    ease_ticks: usual_stop.ease_ticks,
-  }
+  Move.turning(@axis, if @is_positive { @pace.speed } else { -@pace.speed }, @ticks())
 }
 
 pub fn moves_of(ending: [CounterTurn]) -> List<Move> { ending.map(turn => turn.move()) }

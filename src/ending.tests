@@ -1,4 +1,5 @@
 import ./parse { parse, typed_moves }
+import ./routine { usual_stop }
 
 test "a counter-turn has two decimals, any pace, a plural and always a direction" {
   ending = [

@@ -1,11 +1,8 @@
 // Reads a routine such as "two cartwheels, a pirouette and a sudden stop".
 import ./fluid { Speed, max_speed, ticks_per_second, turn_per_second }
-import ./routine { Move, Turn }
+import ./routine { Move, Pace, Turn, max_ticks, with_stop }
 import ./tuning { Axis }
-import ./words { Action, Direction, Pace, Word }
-
-// A WAV holds 6 hours and 12 minutes, which leaves the chord plenty of time to settle.
-pub const max_ticks = 6 * 3600 * ticks_per_second
+import ./words { Action, Direction, Word }
 
 // How long "keep spinning" goes on by itself, which is long enough for the chord to heal.
 const keeping_ticks = 30 * ticks_per_second
@@ -29,19 +26,6 @@ pub table Problem | advice: Str {
 
 // `text` is the word or the move that has the problem.
 pub data Mistake { problem: Problem, text: Text }
-
-// A sudden stop is a fast one, and a gentle stop is a slow one.
-table speed_at(pace: Pace) -> Speed {
-  :slow   => turn_per_second / 2
-  :normal => turn_per_second
-  :fast   => 2 * turn_per_second
-}
-
-table ease_ticks(pace: Pace) -> Int {
-  :slow   => 400
-  :normal => 50
-  :fast   => 10
-}
 
 // "For" keeps a move going at its pace, and "in" sets the pace so that the move just fits.
 data Time { seconds: F64, sets_pace: Bool }
@@ -184,11 +168,11 @@ fn turning(phrase: Phrase, axis: Axis, direction: Direction?, before: Turn?) -> 
   // This gives the direction and the pace, where the phrase doesn't.
   unsaid = match before {
     some(turn) if phrase.keeps and turn.axis == axis and turn.speed != 0 => turn.speed
-    else => speed_at(:normal)
+    else => Pace.normal.speed
   }
 
   turns = phrase.count else 1.0
-  pace = if phrase.pace is some(given) { speed_at(given) } else { unsaid.abs() }
+  pace = if phrase.pace is some(given) { given.speed } else { unsaid.abs() }
   (ticks, speed) = match phrase.time {
     none if phrase.keeps and phrase.count is none => (keeping_ticks, pace)
     none => (ticks_in(turns / (F64(pace) / F64(turn_per_second))), pace)
@@ -198,26 +182,18 @@ fn turning(phrase: Phrase, axis: Axis, direction: Direction?, before: Turn?) -> 
   }
 
   way = if direction is some(given) { sign(axis, given) } else { unsaid.sign() }
-  Move { turn: Turn { axis, speed: speed * way }, ticks, ease_ticks: ease_ticks(:normal) }
+  Move.turning(axis, speed * way, ticks)
 }
-
-fn stop(pace: Pace) -> Move {
-  Move { turn: none, ticks: ease_ticks(pace), ease_ticks: ease_ticks(pace) }
-}
-
-// What follows a routine that ends on a turn.
-pub const usual_stop = stop(:normal)
 
 fn keeping_still(phrase: Phrase, least_ticks: Size) -> Move {
   if phrase.count is not none or phrase.direction is not none { fail Problem.not_a_turn }
-  stopping = stop(phrase.pace else :normal)
+  stopping = Move.stopping((phrase.pace else :normal).stop_ticks)
   time = phrase.time else return Move { ..stopping, ticks: max(stopping.ticks, least_ticks) }
   ticks = ticks_in(time.seconds)
   if not time.sets_pace { return Move { ..stopping, ticks } }
 
   // Anything quicker than a sudden stop would jerk a note's pitch hard enough to click.
-  eased = max(ticks, ease_ticks(:fast))
-  Move { turn: none, ticks: eased, ease_ticks: eased }
+  Move.stopping(max(ticks, Pace.fast.stop_ticks))
 }
 
 fn read_move(said: [Word], before: Turn?) -> Move {
@@ -246,10 +222,6 @@ pub fn parse(text: Str) -> List<Move> {
   claim if succeeds { result.last() is some(end) and end.turn is none }
 
   with_stop(typed_moves(text))
-}
-
-pub fn with_stop(typed: [Move]) -> List<Move> {
-  if typed.last()?.turn is none { typed } else { typed + [usual_stop] }
 }
 
 // Returns just the moves that were typed, so the head may still be turning after the last.

@@ -3,9 +3,8 @@
 import ./ears
 import ./ending { CounterTurn }
 import ./fluid { Loop, Speed, at_rest, flow_at, fluid_at }
-import ./parse { max_ticks, usual_stop }
 import ./report { Seconds }
-import ./routine { Move, speeds_of }
+import ./routine { Move, max_ticks, speeds_of, usual_stop }
 import ./tuning { Axis }
 
 // One loop of the left ear. Its times are those that a Track would have, if nothing moved again.

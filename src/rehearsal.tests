@@ -1,6 +1,6 @@
 import ./parse { parse, typed_moves }
+import ./routine { Pace }
 import ./samples { ShortMove, Spoken, moves_of, routine_of }
-import ./words { Pace }
 
 test "a rehearsal that's taken up again gets the real score" (first: Spoken, then: Spoken) {
   before = routine_of(first)

@@ -1,7 +1,18 @@
 // A routine, and how it moves the head.
-import ./fluid { Speed }
+import ./fluid { Speed, ticks_per_second, turn_per_second }
 import ./tuning { Axis }
 import ./wave
+
+// A WAV holds 6 hours and 12 minutes, which leaves the chord plenty of time to settle.
+pub const max_ticks = 6 * 3600 * ticks_per_second
+
+// How fast a turn goes, and how long a stop takes. A sudden stop is a fast one, and a gentle stop
+// is a slow one.
+pub table Pace | speed: Speed        | stop_ticks: EaseTicks {
+  slow         | turn_per_second / 2 | 400
+  normal       | turn_per_second     | 50
+  fast         | 2 * turn_per_second | 10
+}
 
 // Left and forward are positive.
 pub data Turn { axis: Axis, speed: Speed }
@@ -12,6 +23,20 @@ pub data Move {
   turn: Turn?,  // None for a stop or a rest.
   ticks: Size,
   ease_ticks: EaseTicks,  // How long the head takes to get from its last speed to this move's.
+}
+
+// The head eases into every turn over a quarter of a second, whatever its speed.
+pub fn Move.turning(axis: Axis, speed: Speed, ticks: Size) -> Move {
+  Move { turn: Turn { axis, speed }, ticks, ease_ticks: ticks_per_second / 4 }
+}
+
+pub fn Move.stopping(ticks: EaseTicks) -> Move { Move { turn: none, ticks, ease_ticks: ticks } }
+
+// What follows a routine that ends on a turn.
+pub const usual_stop = Move.stopping(Pace.normal.stop_ticks)
+
+pub fn with_stop(typed: [Move]) -> List<Move> {
+  if typed.last()?.turn is none { typed } else { typed + [usual_stop] }
 }
 
 pub fn Move.turn_speed(self) -> Speed { @turn?.speed else 0 }

@@ -3,12 +3,10 @@ import ./ending {
   Count, CounterTurn, Ending, moves_of, reversed, reversing_mirrors_the_moves, ticks_per_hundredth,
 }
 import ./fluid { ticks_per_second }
-import ./parse { usual_stop }
 import ./rehearsal { Rehearsal, Times, are_times_of }
 import ./report { Seconds }
-import ./routine { Move }
+import ./routine { Move, Pace, usual_stop }
 import ./tuning { Axis }
-import ./words { Pace }
 
 data Choice { ending: Ending, score: Seconds }
 

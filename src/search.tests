@@ -1,6 +1,7 @@
 import ./ears
 import ./ending { in_words }
-import ./parse { max_ticks, typed_moves }
+import ./parse { typed_moves }
+import ./routine { max_ticks }
 import ./samples { Said, Spoken, routine_of }
 
 fn best_ending(typed: [Move]) -> Ending { best_plan(typed).ending }

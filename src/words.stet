@@ -1,8 +1,8 @@
 // The words that a routine is written in. Only this module knows how they're spelled.
+import ./routine { Pace }
 import ./tuning { Axis }
 
 pub type Direction = left | right | forward | backward
-pub type Pace = slow | normal | fast
 pub type Action = turn(Axis) | flip(Direction) | stop | rest
 
 // These say nothing by themselves, but all except `filler` affect how other words are read.
