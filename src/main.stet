@@ -8,7 +8,7 @@ import ./ears
 import ./gurgle { Gurgle, Percent }
 import ./parse { Mistake, parse }
 import ./report { report }
-import ./routine
+import ./routine { Move }
 import ./saving { Sound, save }
 import ./song
 import ./tuning { Chord, Root, Tuning }
@@ -34,6 +34,21 @@ Options is cli.Cli {
   root as "--root HZ",
   chord as "--chord",
   volume as "--volume N"
+}
+
+// The moves to play, and what the coach says about them, if it was asked.
+data Performance { moves: List<Move>, remark: Text? = none }
+
+fn Options.performance(self) -> Performance {
+  typed = @words.join(" ")
+  if @coach {
+    advice = advise(typed)
+    Performance { moves: parse(advice.finished), remark: advice.coach_line() }
+  } else if @par {
+    Performance { moves: parse(typed), remark: advise(typed).par_line() }
+  } else {
+    Performance { moves: parse(typed) }
+  }
 }
 
 fn explain(mistake: Mistake) -> Text {
@@ -62,11 +77,7 @@ fn main() -> u8 {
   }
 
   options = cli.read<Options>("dizzy") catch e { return cli.report(e) }
-  typed = options.words.join(" ")
-  (advice, moves) = {
-    advised = if options.coach or options.par { advise(typed) } else { none }
-    (advised, parse(if options.coach and advised is some(given) { given.finished } else { typed }))
-  } catch mistake {
+  Performance { moves, remark } = options.performance() catch mistake {
     return io.report(2, "dizzy: {system.unquoted_line(explain(mistake))}")
   }
 
@@ -91,10 +102,6 @@ fn main() -> u8 {
   }
 
   // The score mustn't end up in a WAV that's printed.
-  io.print_error(report(tumbled))
-  if advice is some(given) and tumbled.left.head_stops_at() > 0 {
-    io.print_error(if options.coach { given.coach_line() } else { given.par_line() })
-  }
-
+  io.print_error(report(tumbled, remark))
   0
 }

@@ -49,8 +49,9 @@ fn describe_note(axis: Axis, track: Track, stop: Int) -> Text {
   "{motion}, settles in {seconds(track.settled_at() - stop)} s"
 }
 
-// The right ear would tell the same story, with the directions reversed.
-pub fn report(ears: Ears) -> Text {
+// A `remark` on the score follows it, so a head that never moves gets neither.
+pub fn report(ears: Ears, remark: Str? = none) -> Text {
+  // The right ear would tell the same story, with the directions reversed.
   stop = ears.left.head_stops_at()
   if stop == 0 { return "Your head never moves, so the chord is steady." }
 
@@ -60,7 +61,9 @@ pub fn report(ears: Ears) -> Text {
     text.add("\n  {axis.name.pad_end(10)}  {describe_note(axis, ears.left.track(axis), stop)}")
   }
 
-  text + "\nScore: all quiet {score(ears)} s after the start."
+  text.add("\nScore: all quiet {score(ears)} s after the start.")
+  if remark is some(line) { text.add("\n{line}") }
+  text
 }
 
 spec fn in_ticks(time: Seconds) -> Int { time.units * ticks_per_second / 100 }
