@@ -7,8 +7,8 @@
 4. Mirroring my routine swaps my ears exactly, gurgle and all. So does writing every turn the other
    way with `--coach`, which then gives the same counter-turns the other way.
 5. The file doesn't end until the chord has settled.
-6. Nothing clicks in my headphones, at any volume. The ticks don't count as clicks, and mustn't grow
-   past the figures in README.md.
+6. Nothing clicks in my headphones, at any volume. Zipper noise doesn't count as a click, and
+   mustn't grow past the figures in README.md.
 7. Nothing clips. A volume is refused just if it would take a sample of that run's sound past
    32,767, either way.
 8. The volume changes only how loud the sound is, and never its pitches, its timing, its bubbles,

@@ -117,10 +117,11 @@ That depends on the sound. The default resting chord has room for 291, and a wil
 **Ctrl-C,** a plain `kill` or closing the terminal ends the run within a second, by that signal, and
 with no score. Your folder is left as it was, or with the whole new WAV.
 
-## The ticks
-A note's pitch changes in steps, every 0.005 s, and a violent move makes those steps into ticks.
-They don't count as clicks. They're 6 dB louder for each octave that the root goes up, and they grow
-and shrink with `--volume`. Here's where they peak at `--volume 100`, in dB below full scale:
+## Zipper noise
+A note's pitch changes in steps, every 0.005 s, and a violent move makes those steps into a faint
+ticking, which is known as zipper noise. It doesn't count as a click. It's 6 dB louder for each
+octave that the root goes up, and it grows and shrinks with `--volume`. Here's where it peaks at
+`--volume 100`, in dB below full scale:
 
 | `--root` | `120 spins in 30s, sudden stop` | A wild shake, and then that stop |
 |-|-|-|
@@ -128,7 +129,7 @@ and shrink with `--volume`. Here's where they peak at `--volume 100`, in dB belo
 | 220, the default | 43.4 | 37.8 |
 | 880, the highest | 31.1 | 26.3 |
 
-**To measure them,** src/ticks.tests makes the WAV with `--gurgle 0` and the major chord, and
+**To measure it,** src/zipper_noise.tests makes the WAV with `--gurgle 0` and the major chord, and
 subtracts a model of the same sound whose pitch glides. The figure is the largest sample that's
 left, in either ear, against 32,767: during the 0.05 s stop, or during the whole shake. The glide is
 a Catmull-Rom curve through each note's phase at every 0.005 s, and another curve can give a few dB
@@ -166,7 +167,7 @@ src/promises.stet.
   bubble, even if you're still spinning.
 - A note is made in pieces of 0.005 s. Its wave, its loudness and its bubble carry on from one piece
   to the next without a jump, and a bubble starts from silence. That rules out some causes of
-  clicks, but not all, nor the ticks that are described above.
+  clicks, but not all, nor the zipper noise that's described above.
 
 **Proved of the fluid and the head:**
 - The two ears' fluid always moves in exactly opposite ways.
@@ -197,14 +198,14 @@ src/promises.stet.
   check that no single counter-turn or change of 0.01 does better, how it breaks ties, which axes it
   uses, that you're dizzy for under 4 s, that it takes under two seconds, and that it plans within
   six hours.
-- That nothing clicks, apart from the ticks. The tests look for sound above the music's highest
+- That nothing clicks, apart from zipper noise. The tests look for sound above the music's highest
   pitch, in generated routines and tunings, and in the hardest stops and shaking at the lowest and
   highest roots. They would find a jump 70 dB below full scale at the lowest root, but only 53 dB at
   the highest, or 62 dB there without bubbles. A bubble's shape is checked by itself, at any pitch.
   All of this is at `--volume 100`.
-- How loud the ticks are. The tests hold each figure in their table to 0.1 dB. They also keep the
-  ticks of generated routines, in any tuning, at least 36 dB down at the default root, and 6 dB less
-  for each octave up.
+- How loud the zipper noise is. The tests hold each figure in its table to 0.1 dB. In generated
+  routines, in any tuning, they keep it at least 36 dB down at the default root, and 6 dB less for
+  each octave up.
 - What the chord sounds like: its notes, that their own waves aren't clipped, that it's audible at
   all, the fades, the throb, the swell of a disturbed note, and the bubbles. Silence would satisfy
   the proofs about samples.

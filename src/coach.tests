@@ -1,4 +1,4 @@
-import ./samples { Spoken, routine_of }
+import ./test_routines { Spoken, routine_of }
 
 fn score_of(text: Str) -> Seconds { score(tumble(parse(text))) }
 

@@ -1,16 +1,16 @@
-import ./samples { ShortMove, moves_of }
+import ./test_routines { ShortMove, expand_moves }
 
 test "the two ears' fluid always moves in opposite ways" (
   short_moves: List<ShortMove>,
   axis: Axis,
 ) {
-  ears = tumble(moves_of(short_moves))
+  ears = tumble(expand_moves(short_moves))
   expect ears.right.track(axis).flows == ears.left.track(axis).flows.map(flow => -flow)
 }
 
 test "a turn disturbs its own loop, and no other" {
   turned = each(Axis.all)
-  ears = tumble(moves_of([ShortMove { axis: turned, tenths: 10, ticks: 200, ease_ticks: 50 }]))
+  ears = tumble(expand_moves([ShortMove { axis: turned, tenths: 10, ticks: 200, ease_ticks: 50 }]))
   for axis in Axis.all {
     expect (ears.left.track(axis).settled_at() > 0) == (axis == turned)
   }

@@ -116,16 +116,17 @@ pub fn Loop.may_settle_in(self, ticks: Int, stop_ticks: Size) -> Bool {
 
 // The fluid at any tick, as the head turns at these speeds and then keeps still forever.
 pub spec fn fluid_at(speeds: [Speed], tick: Int) -> Loop {
-  if tick <= 0 { return Loop {} }
+  // This is spelled out, so that the claims check `at_rest` too.
+  if tick <= 0 { return Loop { head: 0, swirl: 0, jolt: 0, slosh: 0 } }
   fluid_at(speeds, tick - 1).after(if tick <= speeds.size { speeds[tick - 1] } else { 0 })
 }
 
 pub spec fn flow_at(speeds: [Speed], tick: Int) -> Int { fluid_at(speeds, tick).flow() }
 
 pub proof fn stays_at_rest(speeds: [Speed], from: Int, tick: Int) {
-  require speeds.size <= from <= tick, fluid_at(speeds, from) == Loop {}
+  require speeds.size <= from <= tick, fluid_at(speeds, from) == at_rest
 
-  claim fluid_at(speeds, tick) == Loop {}
+  claim fluid_at(speeds, tick) == at_rest
 
   if tick > from { stays_at_rest(speeds, from, tick - 1) }
 }
@@ -133,7 +134,7 @@ pub proof fn stays_at_rest(speeds: [Speed], from: Int, tick: Int) {
 proof fn never_stirs(speeds: [Speed], tick: Int) {
   require every speed in speeds { speed == 0 }
 
-  claim fluid_at(speeds, tick) == Loop {}
+  claim fluid_at(speeds, tick) == at_rest
 
   if tick > 0 { never_stirs(speeds, tick - 1) }
 }
@@ -184,7 +185,7 @@ pub fn follow(speeds: [Speed]) -> List<Flow> {
 
   claim if every speed in speeds { speed == 0 } { result == [0] }
 
-  var fluid = Loop {}, flows: List<Flow> = [0]
+  var fluid = at_rest, flows: List<Flow> = [0]
   for done, speed in speeds {
     invariant flows.size == done + 1 and fluid == fluid_at(speeds, done)
 
@@ -192,7 +193,7 @@ pub fn follow(speeds: [Speed]) -> List<Flow> {
     flows.push(fluid.flow())
   }
 
-  while fluid != Loop {} {
+  while fluid != at_rest {
     invariant flows.size > speeds.size and fluid == fluid_at(speeds, flows.size - 1)
     invariant every tick, flow in flows { flow == flow_at(speeds, tick) }
     decreases (fluid.head.abs(), fluid.unrest())

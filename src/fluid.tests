@@ -27,7 +27,7 @@ test "a steady spin is caught up with, and stopping then pulls just as hard the 
 }
 
 test "a jolt makes the fluid rock three times a second" {
-  var fluid = Loop {}, rises = List<Int>()
+  var fluid = at_rest, rises = List<Int>()
   for tick in 0..ticks_per_second + 10 {
     next = fluid.after(turn_per_second)
     if fluid.slosh <= 0 < next.slosh { rises.push(tick) }

@@ -5,9 +5,9 @@ import ./tuning { Axis }
 import ./wav
 import ./wave { Gain, Level, full }
 
-pub type Percent = Int where 0 <= it <= 100, "must be from 0 to 100"
+pub type GurglePercent = Int where 0 <= it <= 100, "must be from 0 to 100"
 
-pub data Gurgle { percent: Percent = 50, seed: Int = 1 }
+pub data Gurgle { percent: GurglePercent = 50, seed: Int = 1 }
 
 const shortest_frames = wav.sample_rate * 40 / 1000
 const longest_frames = wav.sample_rate * 110 / 1000
@@ -46,7 +46,7 @@ fn Bubble.older(self) -> Bubble? {
 // The bubbles of one loop, which has one at a time. They're drawn by which way the fluid is pulled,
 // and not by which ear it's in. So the ears gurgle differently, and yet a mirror swaps them
 // exactly.
-pub type Bubbles { percent: Percent, rising: Rng, falling: Rng, bubble: Bubble? = none }
+pub type Bubbles { percent: GurglePercent, rising: Rng, falling: Rng, bubble: Bubble? = none }
 
 pub fn Bubbles.new(gurgle: Gurgle, axis: Axis) -> Bubbles {
   Bubbles {

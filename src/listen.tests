@@ -11,14 +11,14 @@ import ./volume { Volume }
 pub const second = 48_000
 pub const start = second * 3 / 2  // The frame at which the routine begins.
 
-pub data Sound { left: List<Int> = [], right: List<Int> = [] }
+pub data Recording { left: List<Int> = [], right: List<Int> = [] }
 
 pub fn record(
   routine: Str,
   tuning: Tuning = Tuning {},
   gurgle: Gurgle = Gurgle { percent: 0 },
   volume: Volume = Volume {},
-) -> Sound {
+) -> Recording {
   var bytes = List<u8>()
   song.write(ears.tumble(parse(routine)), tuning, gurgle, volume, piece => bytes.extend(piece))
   expect bytes.le32(40) == u32(bytes.size - 44)
@@ -28,7 +28,7 @@ pub fn record(
 data Enough {}
 
 // Records just the first frames of a file, which saves waiting for the fluid to settle.
-pub fn record_until(end: Int, moves: [Move], tuning: Tuning, gurgle: Gurgle) -> Sound {
+pub fn record_until(end: Int, moves: [Move], tuning: Tuning, gurgle: Gurgle) -> Recording {
   var bytes = List<u8>()
   song.write(ears.tumble(moves), tuning, gurgle, Volume {}, piece => {
     if bytes.size >= 44 + 4 * end { fail Enough {} }
@@ -38,8 +38,8 @@ pub fn record_until(end: Int, moves: [Move], tuning: Tuning, gurgle: Gurgle) -> 
   decode(bytes)
 }
 
-pub fn decode(bytes: [u8]) -> Sound {
-  var sound = Sound {}
+pub fn decode(bytes: [u8]) -> Recording {
+  var sound = Recording {}
   for frame in bytes[44..].chunks(4) {
     sound.left.push(i16.wrap(frame.load_le16(0)))
     sound.right.push(i16.wrap(frame.load_le16(2)))
@@ -49,7 +49,7 @@ pub fn decode(bytes: [u8]) -> Sound {
 }
 
 // Whether this is that percent of the other sound, to the nearest step, from start to end.
-pub fn Sound.is_percent_of(self, percent: Int, other: Sound) -> Bool {
+pub fn Recording.is_percent_of(self, percent: Int, other: Recording) -> Bool {
   for (mine, theirs) in [(@left, other.left), (@right, other.right)] {
     if mine.size != theirs.size { return false }
     for i, sample in mine {
@@ -60,10 +60,10 @@ pub fn Sound.is_percent_of(self, percent: Int, other: Sound) -> Bool {
   true
 }
 
-pub fn Sound.swapped(self) -> Sound { Sound { left: @right, right: @left } }
+pub fn Recording.swapped(self) -> Recording { Recording { left: @right, right: @left } }
 
 // The phase, in cycles, of the left ear's own note near this pitch, in a short time around `at`.
-fn Sound.phase_near(self, at: Int, hertz: F64) -> F64 {
+fn Recording.phase_near(self, at: Int, hertz: F64) -> F64 {
   // With any fewer cycles, the root's first overtone would leak into the top note of `fifths`.
   reach = (20.0 * F64(second) / hertz).to_int() else panic("that's a number")
   var real = 0.0, imaginary = 0.0
@@ -80,7 +80,7 @@ fn Sound.phase_near(self, at: Int, hertz: F64) -> F64 {
 }
 
 // By how many percent the left ear's note is sharp of this pitch, at this very moment.
-pub fn Sound.bend_percent(self, at: Int, hertz: F64) -> F64 {
+pub fn Recording.bend_percent(self, at: Int, hertz: F64) -> F64 {
   gap = (F64(second) / hertz).to_int() else panic("that's a number")
   expected = hertz * F64(2 * gap) / F64(second)
   gained = @phase_near(at + gap, hertz) - @phase_near(at - gap, hertz) - expected
@@ -90,7 +90,7 @@ pub fn Sound.bend_percent(self, at: Int, hertz: F64) -> F64 {
 // A click has every pitch in it at once, so it shows above the highest that the music has. This is
 // the loudest that it gets up there, in either ear, where rounding to 16 bits alone gives about
 // 1.5. The filter is a 12th-order Butterworth, and the sound is taken to follow silence.
-pub fn Sound.peak_above(self, hertz: F64) -> F64 {
+pub fn Recording.peak_above(self, hertz: F64) -> F64 {
   var peak = 0.0
   for samples in [@left, @right] {
     var signal = samples.map(sample => F64(sample))

@@ -5,7 +5,7 @@ import sockets { Signals }
 import system
 import ./coach { advise }
 import ./ears
-import ./gurgle { Gurgle, Percent }
+import ./gurgle { Gurgle, GurglePercent }
 import ./parse { Mistake, parse }
 import ./report { report }
 import ./routine { Move }
@@ -21,7 +21,7 @@ data Options {
   mirror: Bool,                // make every turn go the other way
   root: Root = 220,            // the lowest note, in hertz
   chord: Chord = :major,       // the chord that the loops sing
-  gurgle: Percent = 50,        // how much the stirred fluid bubbles, from 0 to 100
+  gurgle: GurglePercent = 50,  // how much the stirred fluid bubbles, from 0 to 100
   seed: Int = 1,               // chooses the bubbles
   volume: Volume = Volume {},  // how loud, in percent, from 1 to 400, unless that would clip
   coach: Bool,                 // finish the routine with counter-turns that quiet it sooner

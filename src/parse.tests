@@ -1,6 +1,6 @@
 import random
 import ./report
-import ./samples { Spoken, Tenths, routine_of }
+import ./test_routines { Spoken, Tenths, routine_of }
 import ./timing
 
 fn turn(axis: Axis, turns_a_second: F64, ticks: Size) -> Move {

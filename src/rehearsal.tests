@@ -1,6 +1,6 @@
 import ./parse { parse, typed_moves }
 import ./routine { Pace }
-import ./samples { ShortMove, Spoken, moves_of, routine_of }
+import ./test_routines { ShortMove, Spoken, expand_moves, routine_of }
 
 test "a rehearsal that's taken up again gets the real score" (first: Spoken, then: Spoken) {
   before = routine_of(first)
@@ -28,7 +28,7 @@ fn settled_at(moves: [Move], axis: Axis) -> Int {
 }
 
 test "the shortcut never misses the very tick at which a loop settles" (short: List<ShortMove>) {
-  moves = moves_of(short)
+  moves = expand_moves(short)
   rehearsed = Rehearsal(moves)
   for axis in Axis.all {
     settled = settled_at(moves, axis)

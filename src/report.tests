@@ -1,5 +1,5 @@
 import ./parse { parse }
-import ./samples { Spoken, routine_of }
+import ./test_routines { Spoken, routine_of }
 
 fn report_on(routine: Str) -> Text { report(ears.tumble(parse(routine))) }
 

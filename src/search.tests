@@ -2,7 +2,7 @@ import ./ears
 import ./ending { in_words }
 import ./parse { typed_moves }
 import ./routine { max_ticks }
-import ./samples { Said, Spoken, routine_of }
+import ./test_routines { Said, Spoken, routine_of }
 
 fn best_ending(typed: [Move]) -> Ending { best_plan(typed).ending }
 

@@ -1,8 +1,8 @@
 // These tests listen to the finished WAV.
 import math { tau }
-import ./listen { Sound, record, record_until, second, start }
+import ./listen { Recording, record, record_until, second, start }
 import ./parse { parse }
-import ./samples { ShortMove, Spoken, moves_of, routine_of }
+import ./test_routines { ShortMove, Spoken, expand_moves, routine_of }
 import ./tuning { Chord }
 
 const most_gurgle = Gurgle { percent: 100 }
@@ -30,7 +30,7 @@ fn bend(samples: [Int], at: Int, note: Int) -> Int {
 }
 
 // The bends of the three notes, in the left ear and in the right.
-fn Sound.bends(self, at: Int) -> (List<Int>, List<Int>) {
+fn Recording.bends(self, at: Int) -> (List<Int>, List<Int>) {
   notes: List<Int> = [220, 330, 550]
   (notes.map(note => bend(@left, at, note)), notes.map(note => bend(@right, at, note)))
 }
@@ -76,7 +76,8 @@ test "in any tuning, a turn bends just its own note, by 4% for each turn a secon
   tenths: Leisurely,
   tuning: Tuning,
 ) {
-  moves = moves_of(List.filled(2, ShortMove { axis: turned, tenths, ticks: 300, ease_ticks: 50 }))
+  moves =
+    expand_moves(List.filled(2, ShortMove { axis: turned, tenths, ticks: 300, ease_ticks: 50 }))
   at = start + 5 * second / 2
   sound = record_until(at + second / 2, moves, tuning, Gurgle { percent: 0 })
 
@@ -241,7 +242,7 @@ test "bubbles don't click either" {
 
 // No chord's top note is over 2.5 times its root. Bubbles go up to 4.2 times their note, and a bend
 // takes both higher still.
-fn click(sound: Sound, tuning: Tuning) -> F64 { sound.peak_above(F64(22 * tuning.root)) }
+fn click(sound: Recording, tuning: Tuning) -> F64 { sound.peak_above(F64(22 * tuning.root)) }
 
 // This is 76 dB below full volume.
 const faintest_click = 5.0
@@ -272,7 +273,7 @@ test "the wildest shaking doesn't click, right to the end of the file" {
   shake = "0.66 spins left in 0.165s, 0.66 spins right in 0.165s, ".repeat(8)
   sound = record("{shake} stop in 0.005s", tuning, most_gurgle)
   after = List.filled(100, 0)
-  expect click(Sound { left: sound.left + after, right: sound.right + after }, tuning)
+  expect click(Recording { left: sound.left + after, right: sound.right + after }, tuning)
     < faintest_click
 }
 
@@ -317,7 +318,7 @@ test "mirroring a routine swaps the ears exactly, gurgle and all" {
 
   sound = record(written, gurgle: most_gurgle)
   expect sound.left != sound.right
-  expect record(mirrored, gurgle: most_gurgle) == Sound { left: sound.right, right: sound.left }
+  expect record(mirrored, gurgle: most_gurgle) == Recording { left: sound.right, right: sound.left }
 }
 
 test "mirroring any routine swaps the ears, whatever the options" (

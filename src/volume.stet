@@ -9,9 +9,9 @@ pub type Mixed = Int where -max_mixed <= it <= max_mixed
 pub type Peak = Int where 0 <= it <= max_mixed
 
 const max_percent = 400
-type Percent = Int where 1 <= it <= max_percent
+type VolumePercent = Int where 1 <= it <= max_percent
 
-pub data Volume { percent: Percent = 100 }
+pub data Volume { percent: VolumePercent = 100 }
 
 pub Volume is Shown {
   fn text(self) -> Text { "{@percent}" }
@@ -21,7 +21,7 @@ pub Volume is Shown {
 pub Volume is FromText {
   misfit = "must be a whole number from 1 to 400"
 
-  fn read(text: Str) -> Volume? { Volume { percent: try Percent.of(try text.to_int()) } }
+  fn read(text: Str) -> Volume? { Volume { percent: try VolumePercent.of(try text.to_int()) } }
 }
 
 // Returns a sample of the mix at this volume, which may be too large for a WAV.

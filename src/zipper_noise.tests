@@ -1,12 +1,13 @@
-// A note's pitch changes in steps, which leave ticks. These tests measure them, by subtracting the
-// same sound with a pitch that glides. That comes from a plain model of the sound, in floats.
+// A note's pitch changes in steps, which make a faint ticking that's known as zipper noise. These
+// tests measure it, by subtracting the same sound with a pitch that glides. That comes from a plain
+// model of the sound, in floats.
 import math { tau }
 import ./ears { Ear, Track }
 import ./fluid { ticks_per_second, turn_per_second }
 import ./gurgle { Gurgle }
 import ./listen { record_until, second, start }
 import ./parse { parse }
-import ./samples { Spoken, routine_of }
+import ./test_routines { Spoken, routine_of }
 import ./timing { tick_frames }
 import ./tuning { Axis, Tuning }
 
@@ -85,7 +86,7 @@ test "with a stepped pitch, the model matches the WAV" {
   expect decibels_down(hardest_stop, tuning, 30, :stepped) > 84.0
 }
 
-test "the hardest stop's ticks are as loud as README.md says" {
+test "the hardest stop's zipper noise is as loud as README.md says" {
   (root, told) = each((55, 55.5), (220, 43.4), (880, 31.1))
   expect (decibels_down(hardest_stop, Tuning { root }, 30, :gliding) - told).abs() < 0.1
 }
@@ -94,12 +95,12 @@ test "the hardest stop's ticks are as loud as README.md says" {
 const wild_shake =
   "0.68 spins in 0.17s, 0.68 spins right in 0.17s, ".repeat(6) + "2 spins in 0.5s, sudden stop"
 
-test "a wild shake's ticks are as loud as README.md says" {
+test "a wild shake's zipper noise is as loud as README.md says" {
   (root, told) = each((55, 50.0), (220, 37.8), (880, 26.3))
   expect (decibels_down(wild_shake, Tuning { root }, 0, :gliding) - told).abs() < 0.1
 }
 
-test "no routine's ticks are louder than README.md allows, in any tuning" (
+test "no routine's zipper noise is louder than README.md allows, in any tuning" (
   said: Spoken,
   tuning: Tuning,
 ) {

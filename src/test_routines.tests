@@ -10,7 +10,7 @@ type Ease = Int where 10 <= it <= 100
 pub data ShortMove { axis: Axis?, tenths: Tenths, ticks: Ticks, ease_ticks: Ease }
 pub type Tenths = Int where -40 <= it <= 40
 
-pub fn moves_of(short_moves: [ShortMove]) -> List<Move> {
+pub fn expand_moves(short_moves: [ShortMove]) -> List<Move> {
   short_moves.map(short => {
     speed: Speed = short.tenths * fluid.turn_per_second / 10
     Move {
