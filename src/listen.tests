@@ -4,7 +4,7 @@ import ./ears
 import ./gurgle { Gurgle }
 import ./parse { parse }
 import ./routine { Move }
-import ./song
+import ./song { Sound }
 import ./tuning { Tuning }
 import ./volume { Volume }
 
@@ -20,7 +20,10 @@ pub fn record(
   volume: Volume = Volume {},
 ) -> Recording {
   var bytes = List<u8>()
-  song.write(ears.tumble(parse(routine)), tuning, gurgle, volume, piece => bytes.extend(piece))
+  song.write(
+    Sound { ears: ears.tumble(parse(routine)), tuning, gurgle, volume },
+    piece => bytes.extend(piece),
+  )
   expect bytes.le32(40) == u32(bytes.size - 44)
   decode(bytes)
 }
@@ -30,7 +33,7 @@ data Enough {}
 // Records just the first frames of a file, which saves waiting for the fluid to settle.
 pub fn record_until(end: Int, moves: [Move], tuning: Tuning, gurgle: Gurgle) -> Recording {
   var bytes = List<u8>()
-  song.write(ears.tumble(moves), tuning, gurgle, Volume {}, piece => {
+  song.write(Sound { ears: ears.tumble(moves), tuning, gurgle }, piece => {
     if bytes.size >= 44 + 4 * end { fail Enough {} }
     bytes.extend(piece)
   }) catch Enough(_) {}

@@ -9,8 +9,8 @@ import ./gurgle { Gurgle, GurglePercent }
 import ./parse { Mistake, parse }
 import ./report { report }
 import ./routine { Move }
-import ./saving { Sound, save }
-import ./song
+import ./saving { save }
+import ./song { Sound }
 import ./tuning { Chord, Root, Tuning }
 import ./volume { Volume }
 
@@ -59,11 +59,11 @@ fn explain(mistake: Mistake) -> Text {
 fn main() -> u8 {
   // The sound is of the routine and the options that were asked for. The coach's routine is read
   // from its words, just as a typed one is.
-  claim before song.write(tumbled, tuning, gurgle, volume, _) {
+  claim before song.write(written, _) {
     any cli.read<Options>(_, _, _, _, _) returned options {
-      tuning == Tuning { root: options.root, chord: options.chord }
-        and gurgle == Gurgle { percent: options.gurgle, seed: options.seed }
-        and volume == options.volume
+      written.tuning == Tuning { root: options.root, chord: options.chord }
+        and written.gurgle == Gurgle { percent: options.gurgle, seed: options.seed }
+        and written.volume == options.volume
         and any parse(text) returned moves {
           text
               == if options.coach {
@@ -71,7 +71,8 @@ fn main() -> u8 {
               } else {
                 options.words.join(" ")
               }
-            and tumbled == ears.tumble(if options.mirror { routine.mirrored(moves) } else { moves })
+            and written.ears
+              == ears.tumble(if options.mirror { routine.mirrored(moves) } else { moves })
         }
     }
   }
@@ -81,10 +82,14 @@ fn main() -> u8 {
     return io.report(2, "dizzy: {system.unquoted_line(explain(mistake))}")
   }
 
-  tumbled = ears.tumble(if options.mirror { routine.mirrored(moves) } else { moves })
-  tuning = Tuning { root: options.root, chord: options.chord }
-  gurgle = Gurgle { percent: options.gurgle, seed: options.seed }
-  if song.exceeded_limit(tumbled, tuning, gurgle, options.volume) is some(limit) {
+  sound = Sound {
+    ears: ears.tumble(if options.mirror { routine.mirrored(moves) } else { moves }),
+    tuning: Tuning { root: options.root, chord: options.chord },
+    gurgle: Gurgle { percent: options.gurgle, seed: options.seed },
+    volume: options.volume,
+  }
+
+  if song.exceeded_limit(sound) is some(limit) {
     return io.report(
       2,
       "dizzy: --volume: this sound would clip above {limit.percent}, so ask for that or less",
@@ -92,9 +97,7 @@ fn main() -> u8 {
   }
 
   out: Path? = if options.out is some(named) { named.path() } else { "dizzy.wav" }
-  received = save(out, Sound(tumbled, tuning, gurgle, options.volume)) catch e {
-    return io.report(1, "dizzy: {e}")
-  }
+  received = save(out, sound) catch e { return io.report(1, "dizzy: {e}") }
 
   if received is some(signal) {
     Signals.exit_with_signal(signal)
@@ -102,6 +105,6 @@ fn main() -> u8 {
   }
 
   // The score mustn't end up in a WAV that's printed.
-  io.print_error(report(tumbled, remark))
+  io.print_error(report(sound.ears, remark))
   0
 }

@@ -101,7 +101,10 @@ test "the score is the last line on standard error" with scenarios {
 
 fn sound_of(routine: Str, tuning: Tuning, gurgle: Gurgle) -> List<u8> {
   var bytes = List<u8>()
-  song.write(ears.tumble(parse(routine)), tuning, gurgle, Volume {}, piece => bytes.extend(piece))
+  song.write(
+    Sound { ears: ears.tumble(parse(routine)), tuning, gurgle },
+    piece => bytes.extend(piece),
+  )
   bytes
 }
 

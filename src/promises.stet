@@ -1,25 +1,14 @@
-// The spec's promises, proved of `sound_at`, which `write` is proved to put in the file.
+// The spec's promises, proved of `Sound.samples_at`, which `write` is proved to put in the file.
 part of song
 
 // The mirrored routine's file is as long, and has the same samples in the other ear.
-pub proof fn mirroring_swaps_the_channels(
-  moves: [Move],
-  tuning: Tuning,
-  gurgle: Gurgle,
-  volume: Volume,
-  tick: Tick,
-  frame: Frame,
-) {
-  require fits_in_a_wav(ears.tumble(moves))
+pub proof fn mirroring_swaps_the_channels(moves: [Move], sound: Sound, tick: Tick, frame: Frame) {
+  require sound.ears == ears.tumble(moves), fits_in_a_wav(sound.ears)
 
-  spec plain = ears.tumble(moves)
-  spec mirrored = ears.tumble(routine.mirrored(moves))
-  claim total_ticks(mirrored) == total_ticks(plain)
-  claim sound_at(mirrored, tuning, gurgle, volume, tick, frame)
-    == (
-      sound_at(plain, tuning, gurgle, volume, tick, frame).1,
-      sound_at(plain, tuning, gurgle, volume, tick, frame).0,
-    )
+  spec mirrored = Sound { ..sound, ears: ears.tumble(routine.mirrored(moves)) }
+  claim total_ticks(mirrored.ears) == total_ticks(sound.ears)
+  claim mirrored.samples_at(tick, frame)
+    == (sound.samples_at(tick, frame).1, sound.samples_at(tick, frame).0)
 
   ears.mirroring_swaps_the_ears(moves)
 }
@@ -34,19 +23,12 @@ spec fn resting_chord(tuning: Tuning, tick: Tick, frame: Frame) -> Level {
 }
 
 // Whether both ears hear the resting chord at this frame, and nothing else.
-spec fn is_resting(
-  ears: Ears,
-  tuning: Tuning,
-  gurgle: Gurgle,
-  volume: Volume,
-  tick: Tick,
-  frame: Frame,
-) -> Bool {
-  require fits_in_a_wav(ears)
+spec fn is_resting(sound: Sound, tick: Tick, frame: Frame) -> Bool {
+  require fits_in_a_wav(sound.ears)
 
-  level = resting_chord(tuning, tick, frame)
-  sample = volume.scale(heard(level, level, fade_at(total_ticks(ears), tick, frame)))
-  sound_at(ears, tuning, gurgle, volume, tick, frame) == (sample, sample)
+  level = resting_chord(sound.tuning, tick, frame)
+  sample = sound.volume.scale(heard(level, level, fade_at(total_ticks(sound.ears), tick, frame)))
+  sound.samples_at(tick, frame) == (sample, sample)
 }
 
 spec fn has_been_still(track: Track, tick: Int) -> Bool {
@@ -90,20 +72,17 @@ proof fn a_still_ear_rests(ear: Ear, tuning: Tuning, gurgle: Gurgle, tick: Tick,
 
 pub proof fn a_motionless_head_hears_only_the_resting_chord(
   moves: [Move],
-  tuning: Tuning,
-  gurgle: Gurgle,
-  volume: Volume,
+  sound: Sound,
   tick: Tick,
   frame: Frame,
 ) {
-  require fits_in_a_wav(ears.tumble(moves))
+  require sound.ears == ears.tumble(moves), fits_in_a_wav(sound.ears)
   require every move in moves { (move.turn?.speed else 0) == 0 }
 
-  spec tumbled = ears.tumble(moves)
-  claim is_resting(tumbled, tuning, gurgle, volume, tick, frame)
+  claim is_resting(sound, tick, frame)
 
-  a_still_ear_rests(tumbled.left, tuning, gurgle, tick, frame)
-  a_still_ear_rests(tumbled.right, tuning, gurgle, tick, frame)
+  a_still_ear_rests(sound.ears.left, sound.tuning, sound.gurgle, tick, frame)
+  a_still_ear_rests(sound.ears.right, sound.tuning, sound.gurgle, tick, frame)
 }
 
 // A turn leaves the other two notes alone, in both ears.
@@ -132,23 +111,20 @@ pub proof fn an_unturned_loop_sings_its_resting_note(
 // longer file would have had.
 pub proof fn every_file_begins_and_ends_at_rest(
   moves: [Move],
-  tuning: Tuning,
-  gurgle: Gurgle,
-  volume: Volume,
+  sound: Sound,
   tick: Tick,
   frame: Frame,
 ) {
-  require fits_in_a_wav(ears.tumble(moves))
+  require sound.ears == ears.tumble(moves), fits_in_a_wav(sound.ears)
 
-  spec tumbled = ears.tumble(moves)
   spec elapsed = margin_ticks + tick
-  claim if elapsed < 300 or elapsed >= total_ticks(tumbled) - 275 {
-    is_resting(tumbled, tuning, gurgle, volume, tick, frame)
+  claim if elapsed < 300 or elapsed >= total_ticks(sound.ears) - 275 {
+    is_resting(sound, tick, frame)
   }
 
-  if elapsed < 300 or elapsed >= total_ticks(tumbled) - 275 {
-    a_still_ear_rests(tumbled.left, tuning, gurgle, tick, frame)
-    a_still_ear_rests(tumbled.right, tuning, gurgle, tick, frame)
+  if elapsed < 300 or elapsed >= total_ticks(sound.ears) - 275 {
+    a_still_ear_rests(sound.ears.left, sound.tuning, sound.gurgle, tick, frame)
+    a_still_ear_rests(sound.ears.right, sound.tuning, sound.gurgle, tick, frame)
   }
 }
 
@@ -186,19 +162,12 @@ pub proof fn the_ears_bend_opposite_ways(
   voice.only_the_pull_bends_a_note(axis, tuning, gurgle, right, tick)
 }
 
-pub proof fn every_file_begins_and_ends_in_silence(
-  ears: Ears,
-  tuning: Tuning,
-  gurgle: Gurgle,
-  volume: Volume,
-  tick: Tick,
-  frame: Frame,
-) {
-  require fits_in_a_wav(ears)
+pub proof fn every_file_begins_and_ends_in_silence(sound: Sound, tick: Tick, frame: Frame) {
+  require fits_in_a_wav(sound.ears)
 
   spec elapsed = (margin_ticks + tick) * tick_frames + frame
-  claim if elapsed == 0 or elapsed == total_ticks(ears) * tick_frames - 1 {
-    sound_at(ears, tuning, gurgle, volume, tick, frame) == (0, 0)
+  claim if elapsed == 0 or elapsed == total_ticks(sound.ears) * tick_frames - 1 {
+    sound.samples_at(tick, frame) == (0, 0)
   }
 }
 
@@ -211,20 +180,13 @@ pub proof fn the_mix_flattens_nothing(a: SoftLevel, b: SoftLevel, c: SoftLevel, 
 
 // At any volume, each sample is that percent of the usual one, to the nearest step. The usual one
 // is the mix itself.
-pub proof fn the_volume_only_scales_the_sound(
-  ears: Ears,
-  tuning: Tuning,
-  gurgle: Gurgle,
-  volume: Volume,
-  tick: Tick,
-  frame: Frame,
-) {
-  require fits_in_a_wav(ears)
+pub proof fn the_volume_only_scales_the_sound(sound: Sound, tick: Tick, frame: Frame) {
+  require fits_in_a_wav(sound.ears)
 
-  spec usual = sound_at(ears, tuning, gurgle, Volume { percent: 100 }, tick, frame)
-  spec scaled = sound_at(ears, tuning, gurgle, volume, tick, frame)
-  spec mixed = mixed_at(ears, tuning, gurgle, tick, frame)
+  spec usual = Sound { ..sound, volume: Volume { percent: 100 } }.samples_at(tick, frame)
+  spec scaled = sound.samples_at(tick, frame)
+  spec mixed = sound.mixed_at(tick, frame)
   claim usual.0 == mixed.0 and usual.1 == mixed.1
-  claim (100 * scaled.0 - volume.percent * usual.0).abs() <= 50
-  claim (100 * scaled.1 - volume.percent * usual.1).abs() <= 50
+  claim (100 * scaled.0 - sound.volume.percent * usual.0).abs() <= 50
+  claim (100 * scaled.1 - sound.volume.percent * usual.1).abs() <= 50
 }

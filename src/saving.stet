@@ -3,23 +3,13 @@ import io
 import sockets
 import tasks
 import unix { SignalKind }
-import ./ears { Ears }
-import ./gurgle { Gurgle }
-import ./song { fits_in_a_wav, is_unclipped }
-import ./tuning { Tuning }
-import ./volume { Volume }
+import ./song { Sound, fits_in_a_wav, is_unclipped }
 
-// A sound whose volume has been checked.
-pub type Sound { ears: read Ears, tuning: Tuning, gurgle: Gurgle, volume: Volume }
-  claim if fits_in_a_wav(@ears) { is_unclipped(@ears, @tuning, @gurgle, @volume) }
+// Carries the proof that a sound doesn't clip into the closures that write it.
+type Checked { sound: read Sound }
+  claim if fits_in_a_wav(@sound.ears) { is_unclipped(@sound) }
 
-pub fn Sound.new(ears: Ears, tuning: Tuning, gurgle: Gurgle, volume: Volume) -> Sound {
-  proved require if fits_in_a_wav(ears) { is_unclipped(ears, tuning, gurgle, volume) }
-
-  Sound { ears, tuning, gurgle, volume }
-}
-
-fn Sound.write<E>(self, add: fn([u8]) fails E) { song.write(@ears, @tuning, @gurgle, @volume, add) }
+fn Checked.write<E>(self, add: fn([u8]) fails E) { song.write(@sound, add) }
 
 // Ctrl-C, a plain kill and a closed terminal.
 const interruptions: List<SignalKind> = [:int, :term, :hup]
@@ -37,14 +27,18 @@ fn is_stream(out: Path?) -> Bool {
 // Saves the sound, or prints it if `out` is none. If that's interrupted, the old file or the whole
 // new one is left, and this returns the signal, which the program then has to end by.
 pub fn save(out: Path?, sound: Sound) -> SignalKind? {
+  proved require if fits_in_a_wav(sound.ears) { is_unclipped(sound) }
+
+  checked = Checked { sound }
+
   // A stream leaves nothing to remove, and may be stuck for good, so a signal is left to end it.
   if is_stream(out) {
-    io.save_or_print(out, add => sound.write(add))
+    io.save_or_print(out, add => checked.write(add))
     return none
   }
 
   (_, received) = sockets.until_signal(interruptions, tidying_time, () => {
-    io.save_or_print(out, add => sound.write(piece => {
+    io.save_or_print(out, add => checked.write(piece => {
       // Writing to a file doesn't wait, so it would never notice the signal by itself.
       if not tasks.yield_now() { fail io.Error { path: "", reason: :canceled } }
       add(piece)

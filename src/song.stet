@@ -12,6 +12,9 @@ import ./volume { Mixed, Peak, Volume, loudest_for, max_mixed }
 import ./wav
 import ./wave { Gain, Level, SoftLevel, full }
 
+// All that a WAV is made from.
+pub data Sound { ears: Ears, tuning: Tuning, gurgle: Gurgle, volume: Volume = Volume {} }
+
 // The chord fades in and out over the outer half of each margin.
 const fade_frames = margin_ticks * tick_frames / 2
 
@@ -109,18 +112,12 @@ fn fade_at(ticks: FileTicks, tick: Tick, frame: Frame) -> Gain {
 }
 
 // The left and right samples at any frame, before the volume is applied.
-spec fn mixed_at(
-  ears: Ears,
-  tuning: Tuning,
-  gurgle: Gurgle,
-  tick: Tick,
-  frame: Frame,
-) -> (Mixed, Mixed) {
-  require fits_in_a_wav(ears)
+spec fn Sound.mixed_at(self, tick: Tick, frame: Frame) -> (Mixed, Mixed) {
+  require fits_in_a_wav(@ears)
 
-  left = trio_at(ears.left, tuning, gurgle, tick).level(frame)
-  right = trio_at(ears.right, tuning, gurgle, tick).level(frame)
-  heard_in_both(left, right, fade_at(total_ticks(ears), tick, frame))
+  left = trio_at(@ears.left, @tuning, @gurgle, tick).level(frame)
+  right = trio_at(@ears.right, @tuning, @gurgle, tick).level(frame)
+  heard_in_both(left, right, fade_at(total_ticks(@ears), tick, frame))
 }
 
 fn at_volume(mixed: (Mixed, Mixed), volume: Volume) -> (Int, Int) {
@@ -130,57 +127,51 @@ fn at_volume(mixed: (Mixed, Mixed), volume: Volume) -> (Int, Int) {
 }
 
 // The left and right samples at any frame of the file.
-pub spec fn sound_at(
-  ears: Ears,
-  tuning: Tuning,
-  gurgle: Gurgle,
-  volume: Volume,
-  tick: Tick,
-  frame: Frame,
-) -> (Int, Int) {
-  require fits_in_a_wav(ears)
+pub spec fn Sound.samples_at(self, tick: Tick, frame: Frame) -> (Int, Int) {
+  require fits_in_a_wav(@ears)
 
-  at_volume(mixed_at(ears, tuning, gurgle, tick, frame), volume)
+  at_volume(@mixed_at(tick, frame), @volume)
 }
 
 // Whether every sample of the file fits in 16 bits.
-pub spec fn is_unclipped(ears: Ears, tuning: Tuning, gurgle: Gurgle, volume: Volume) -> Bool {
-  fits_in_a_wav(ears) and every tick in -margin_ticks..total_ticks(ears) - margin_ticks {
-    every frame in 0..tick_frames {
-      height(sound_at(ears, tuning, gurgle, volume, tick, frame)) <= 32_767
+pub spec fn is_unclipped(sound: Sound) -> Bool {
+  fits_in_a_wav(sound.ears)
+    and every tick in -margin_ticks..total_ticks(sound.ears) - margin_ticks {
+      every frame in 0..tick_frames { height(sound.samples_at(tick, frame)) <= 32_767 }
     }
-  }
 }
 
 // How far from zero the larger of a frame's two samples is.
 spec fn height(samples: (Int, Int)) -> Int { max(samples.0.abs(), samples.1.abs()) }
 
 // Whether the mix gets just this far from zero, and no further, in the ticks before `end`.
-spec fn is_peak_until(end: Tick, ears: Ears, tuning: Tuning, gurgle: Gurgle, peak: Int) -> Bool {
-  fits_in_a_wav(ears)
+spec fn is_peak_until(end: Tick, sound: Sound, peak: Int) -> Bool {
+  fits_in_a_wav(sound.ears)
     and (every tick in -margin_ticks..end {
-      every frame in 0..tick_frames { height(mixed_at(ears, tuning, gurgle, tick, frame)) <= peak }
+      every frame in 0..tick_frames { height(sound.mixed_at(tick, frame)) <= peak }
     })
     and (peak == 0 or any tick in -margin_ticks..end {
-      any frame in 0..tick_frames { height(mixed_at(ears, tuning, gurgle, tick, frame)) == peak }
+      any frame in 0..tick_frames { height(sound.mixed_at(tick, frame)) == peak }
     })
 }
 
 // Sings the whole file without writing it, which takes nearly as long.
-fn peak_of(ears: Ears, tuning: Tuning, gurgle: Gurgle) -> Peak {
-  claim is_peak_until(total_ticks(ears) - margin_ticks, ears, tuning, gurgle, result)
+fn peak_of(sound: Sound) -> Peak {
+  claim is_peak_until(total_ticks(sound.ears) - margin_ticks, sound, result)
 
-  ticks: FileTicks = margin_ticks + ears.ticks + margin_ticks
-  var left = Trio(tuning, gurgle), right = Trio(tuning, gurgle), peak: Peak = 0
+  ticks: FileTicks = margin_ticks + sound.ears.ticks + margin_ticks
+  var left = Trio(sound.tuning, sound.gurgle)
+  var right = Trio(sound.tuning, sound.gurgle)
+  var peak: Peak = 0
   for tick in -margin_ticks..ticks - margin_ticks {
-    invariant is_peak_until(tick, ears, tuning, gurgle, peak)
-    invariant left.is_ready_for(tick, ears.left, tuning, gurgle)
-    invariant right.is_ready_for(tick, ears.right, tuning, gurgle)
+    invariant is_peak_until(tick, sound, peak)
+    invariant left.is_ready_for(tick, sound.ears.left, sound.tuning, sound.gurgle)
+    invariant right.is_ready_for(tick, sound.ears.right, sound.tuning, sound.gurgle)
 
-    left = left.after(ears.left, tick)
-    right = right.after(ears.right, tick)
-    prove identical(left, trio_at(ears.left, tuning, gurgle, tick))
-    prove identical(right, trio_at(ears.right, tuning, gurgle, tick))
+    left = left.after(sound.ears.left, tick)
+    right = right.after(sound.ears.right, tick)
+    prove identical(left, trio_at(sound.ears.left, sound.tuning, sound.gurgle, tick))
+    prove identical(right, trio_at(sound.ears.right, sound.tuning, sound.gurgle, tick))
     peak = max(peak, peak_in_tick(left, right, ticks, tick))
   }
 
@@ -215,87 +206,103 @@ proof fn scaling_keeps_the_order(mixed: (Mixed, Mixed), peak: Peak, volume: Volu
 }
 
 // A file clips just if its peak does.
-proof fn the_peak_decides(ears: Ears, tuning: Tuning, gurgle: Gurgle, peak: Peak, volume: Volume) {
-  require fits_in_a_wav(ears)
-  require is_peak_until(total_ticks(ears) - margin_ticks, ears, tuning, gurgle, peak)
+proof fn the_peak_decides(sound: Sound, peak: Peak) {
+  require fits_in_a_wav(sound.ears)
+  require is_peak_until(total_ticks(sound.ears) - margin_ticks, sound, peak)
 
-  claim is_unclipped(ears, tuning, gurgle, volume) == (volume.scale(peak) <= 32_767)
+  claim is_unclipped(sound) == (sound.volume.scale(peak) <= 32_767)
 
-  prove every tick in -margin_ticks..total_ticks(ears) - margin_ticks {
+  prove every tick in -margin_ticks..total_ticks(sound.ears) - margin_ticks {
     every frame in 0..tick_frames {
-      spec scaled = height(sound_at(ears, tuning, gurgle, volume, tick, frame))
-      scaled <= volume.scale(peak)
-        and if height(mixed_at(ears, tuning, gurgle, tick, frame)) == peak {
-          scaled == volume.scale(peak)
-        }
+      spec scaled = height(sound.samples_at(tick, frame))
+      scaled <= sound.volume.scale(peak)
+        and if height(sound.mixed_at(tick, frame)) == peak { scaled == sound.volume.scale(peak) }
     }
   } by {
-    scaling_keeps_the_order(mixed_at(ears, tuning, gurgle, tick, frame), peak, volume)
+    scaling_keeps_the_order(sound.mixed_at(tick, frame), peak, sound.volume)
+  }
+}
+
+proof fn an_ordinary_volume_never_clips(sound: Sound) {
+  claim if fits_in_a_wav(sound.ears) and sound.volume.scale(max_mixed) <= 32_767 {
+    is_unclipped(sound)
+  }
+
+  if fits_in_a_wav(sound.ears) {
+    prove every tick in -margin_ticks..total_ticks(sound.ears) - margin_ticks {
+      every frame in 0..tick_frames {
+        height(sound.samples_at(tick, frame)) <= sound.volume.scale(max_mixed)
+      }
+    } by {
+      scaling_keeps_the_order(sound.mixed_at(tick, frame), max_mixed, sound.volume)
+    }
   }
 }
 
 // If the file would clip at this volume, returns the highest at which it wouldn't.
-pub fn exceeded_limit(ears: Ears, tuning: Tuning, gurgle: Gurgle, volume: Volume) -> Volume? {
-  claim if fits_in_a_wav(ears) {
-    (result is none) == is_unclipped(ears, tuning, gurgle, volume)
-  }
+pub fn exceeded_limit(sound: Sound) -> Volume? {
+  claim if fits_in_a_wav(sound.ears) { (result is none) == is_unclipped(sound) }
 
   claim if result is some(limit) {
     every other: Volume {
-      is_unclipped(ears, tuning, gurgle, other) == (other.percent <= limit.percent)
+      is_unclipped(Sound { ..sound, volume: other }) == (other.percent <= limit.percent)
     }
   }
 
   // No mix can clip at an ordinary volume, so there's no need to sing it twice.
-  if volume.scale(max_mixed) <= wav.max_sample { return none }
-
-  peak = peak_of(ears, tuning, gurgle)
-  limit = loudest_for(peak)
-  prove every other: Volume {
-    is_unclipped(ears, tuning, gurgle, other) == (other.percent <= limit.percent)
-  } by {
-    the_peak_decides(ears, tuning, gurgle, peak, other)
+  if sound.volume.scale(max_mixed) <= wav.max_sample {
+    proof an_ordinary_volume_never_clips(sound)
+    return none
   }
 
-  if volume.percent > limit.percent { limit } else { none }
+  peak = peak_of(sound)
+  limit = loudest_for(peak)
+  prove every other: Volume {
+    is_unclipped(Sound { ..sound, volume: other }) == (other.percent <= limit.percent)
+  } by {
+    the_peak_decides(Sound { ..sound, volume: other }, peak)
+  }
+
+  if sound.volume.percent > limit.percent { limit } else { none }
 }
 
 // Every piece of the file goes through here, so that claims can say what's in it.
 fn send<E>(piece: [u8], add: fn([u8]) fails E) { add(piece) }
 
 // Passes the bytes of a WAV file to `add`, in order.
-pub fn write<E>(ears: Ears, tuning: Tuning, gurgle: Gurgle, volume: Volume, add: fn([u8]) fails E) {
+pub fn write<E>(sound: Sound, add: fn([u8]) fails E) {
   // The volume has to be checked first, since what's been passed on can't be taken back.
-  proved require if fits_in_a_wav(ears) { is_unclipped(ears, tuning, gurgle, volume) }
+  proved require if fits_in_a_wav(sound.ears) { is_unclipped(sound) }
 
-  // The file is a header, and then every tick of `sound_at`.
-  claim if succeeds { send.calls.size == 1 + total_ticks(ears) } except [add]
+  // The file is a header, and then every tick of `samples_at`.
+  claim if succeeds { send.calls.size == 1 + total_ticks(sound.ears) } except [add]
   claim before send(piece, _) {
     if send.calls.size == 0 {
-      piece == wav.header(total_ticks(ears) * tick_frames)
+      piece == wav.header(total_ticks(sound.ears) * tick_frames)
     } else {
       piece.size == 4 * tick_frames and every frame in 0..tick_frames {
-        wav.frame_in(piece, frame)
-          == sound_at(ears, tuning, gurgle, volume, send.calls.size - 1 - margin_ticks, frame)
+        wav.frame_in(piece, frame) == sound.samples_at(send.calls.size - 1 - margin_ticks, frame)
       }
     }
   } except [add]
 
-  ticks: FileTicks = margin_ticks + ears.ticks + margin_ticks
+  ticks: FileTicks = margin_ticks + sound.ears.ticks + margin_ticks
   send(wav.header(ticks * tick_frames), add)
 
-  var left = Trio(tuning, gurgle), right = Trio(tuning, gurgle), bytes = List<u8>()
+  var left = Trio(sound.tuning, sound.gurgle)
+  var right = Trio(sound.tuning, sound.gurgle)
+  var bytes = List<u8>()
   for tick in -margin_ticks..ticks - margin_ticks {
     invariant send.calls.size == 1 + margin_ticks + tick
-    invariant left.is_ready_for(tick, ears.left, tuning, gurgle)
-    invariant right.is_ready_for(tick, ears.right, tuning, gurgle)
+    invariant left.is_ready_for(tick, sound.ears.left, sound.tuning, sound.gurgle)
+    invariant right.is_ready_for(tick, sound.ears.right, sound.tuning, sound.gurgle)
 
-    left = left.after(ears.left, tick)
-    right = right.after(ears.right, tick)
-    prove identical(left, trio_at(ears.left, tuning, gurgle, tick))
-    prove identical(right, trio_at(ears.right, tuning, gurgle, tick))
-    prove fits_in_a_wav(ears)
-    mix(edit bytes, left, right, volume, ticks, tick)
+    left = left.after(sound.ears.left, tick)
+    right = right.after(sound.ears.right, tick)
+    prove identical(left, trio_at(sound.ears.left, sound.tuning, sound.gurgle, tick))
+    prove identical(right, trio_at(sound.ears.right, sound.tuning, sound.gurgle, tick))
+    prove fits_in_a_wav(sound.ears)
+    mix(edit bytes, left, right, sound.volume, ticks, tick)
     send(bytes, add)
   }
 }

@@ -366,11 +366,16 @@ test "any sound can be turned up until one more percent would clip it, and no fu
   gurgle: Gurgle,
 ) {
   routine = routine_of(said)
-  tumbled = ears.tumble(parse(routine))
-  limit = exceeded_limit(tumbled, tuning, gurgle, Volume { percent: 400 })
-    else panic("even the resting chord clips at 400%")
-  expect exceeded_limit(tumbled, tuning, gurgle, limit) is none
-  expect exceeded_limit(tumbled, tuning, gurgle, Volume { percent: limit.percent + 1 }) == limit
+  loudest = Sound {
+    ears: ears.tumble(parse(routine)),
+    tuning,
+    gurgle,
+    volume: Volume { percent: 400 },
+  }
+
+  limit = exceeded_limit(loudest) else panic("even the resting chord clips at 400%")
+  expect exceeded_limit(Sound { ..loudest, volume: limit }) is none
+  expect exceeded_limit(Sound { ..loudest, volume: Volume { percent: limit.percent + 1 } }) == limit
 
   plain = record(routine, tuning, gurgle)
   expect record(routine, tuning, gurgle, limit).is_percent_of(limit.percent, plain)
