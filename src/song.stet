@@ -23,7 +23,7 @@ type FileTicks = Int where 0 <= it <= last_tick
 // How long the file lasts.
 pub spec fn total_ticks(ears: Ears) -> Int { margin_ticks + ears.ticks + margin_ticks }
 
-// `write` stops at a guard if this is false, which the parser's limit of six hours prevents.
+// A Choir stops at a guard if this is false, which the parser's limit of six hours prevents.
 pub spec fn fits_in_a_wav(ears: Ears) -> Bool { 0 <= total_ticks(ears) <= last_tick }
 
 // One ear's voices, as they are during one tick.
@@ -120,6 +120,54 @@ spec fn Sound.mixed_at(self, tick: Tick, frame: Frame) -> (Mixed, Mixed) {
   heard_in_both(left, right, fade_at(total_ticks(@ears), tick, frame))
 }
 
+// One tick of a file that lasts so many ticks, with the levels that each ear's voices sing in it.
+type SungTick {
+  ticks: FileTicks,
+  tick: Tick,
+  left: [Level; tick_frames],
+  right: [Level; tick_frames],
+}
+
+// The left and right samples at one of its frames, before the volume is applied.
+fn SungTick.mixed(self, frame: Frame) -> (Mixed, Mixed) {
+  heard_in_both(@left[frame], @right[frame], fade_at(@ticks, @tick, frame))
+}
+
+// The six voices, which sing a sound from its start to its end, a tick at a time.
+type Choir {
+  sound: read Sound,
+  ticks: FileTicks,
+  tick: Tick,  // The next one to sing.
+  left: Trio,
+  right: Trio,
+}
+  claim @ticks == total_ticks(@sound.ears) and margin_ticks + @tick <= @ticks
+  claim @left.is_ready_for(@tick, @sound.ears.left, @sound.tuning, @sound.gurgle)
+  claim @right.is_ready_for(@tick, @sound.ears.right, @sound.tuning, @sound.gurgle)
+
+fn Choir.new(sound: Sound) -> Choir {
+  ticks: FileTicks = margin_ticks + sound.ears.ticks + margin_ticks
+  calm = Trio(sound.tuning, sound.gurgle)
+  Choir { sound, ticks, tick: -margin_ticks, left: calm, right: calm }
+}
+
+fn Choir.is_done(self) -> Bool { margin_ticks + @tick == @ticks }
+
+fn Choir.next_tick(edit self) -> SungTick {
+  require not @is_done()
+
+  claim identical(@sound, old @sound) and @tick == old @tick + 1
+  claim every frame in 0..tick_frames { result.mixed(frame) == @sound.mixed_at(old @tick, frame) }
+
+  tick = @tick
+  @left = @left.after(@sound.ears.left, tick)
+  @right = @right.after(@sound.ears.right, tick)
+  @tick += 1
+  prove identical(@left, trio_at(@sound.ears.left, @sound.tuning, @sound.gurgle, tick))
+  prove identical(@right, trio_at(@sound.ears.right, @sound.tuning, @sound.gurgle, tick))
+  SungTick { ticks: @ticks, tick, left: @left.levels(), right: @right.levels() }
+}
+
 fn at_volume(mixed: (Mixed, Mixed), volume: Volume) -> (Int, Int) {
   // Scaling by 100% would change nothing, and slow the usual run.
   if volume.percent == 100 { return (mixed.0, mixed.1) }
@@ -159,42 +207,24 @@ spec fn is_peak_until(end: Tick, sound: Sound, peak: Int) -> Bool {
 fn peak_of(sound: Sound) -> Peak {
   claim is_peak_until(total_ticks(sound.ears) - margin_ticks, sound, result)
 
-  ticks: FileTicks = margin_ticks + sound.ears.ticks + margin_ticks
-  var left = Trio(sound.tuning, sound.gurgle)
-  var right = Trio(sound.tuning, sound.gurgle)
-  var peak: Peak = 0
-  for tick in -margin_ticks..ticks - margin_ticks {
-    invariant is_peak_until(tick, sound, peak)
-    invariant left.is_ready_for(tick, sound.ears.left, sound.tuning, sound.gurgle)
-    invariant right.is_ready_for(tick, sound.ears.right, sound.tuning, sound.gurgle)
+  var choir = Choir(sound), peak: Peak = 0
+  while not choir.is_done() {
+    invariant identical(choir.sound, sound) and is_peak_until(choir.tick, sound, peak)
 
-    left = left.after(sound.ears.left, tick)
-    right = right.after(sound.ears.right, tick)
-    prove identical(left, trio_at(sound.ears.left, sound.tuning, sound.gurgle, tick))
-    prove identical(right, trio_at(sound.ears.right, sound.tuning, sound.gurgle, tick))
-    peak = max(peak, peak_in_tick(left, right, ticks, tick))
+    peak = max(peak, peak_in_tick(choir.next_tick()))
   }
 
   peak
 }
 
-fn peak_in_tick(left: Trio, right: Trio, ticks: FileTicks, tick: Tick) -> Peak {
-  claim every frame in 0..tick_frames {
-    height(heard_in_both(left.level(frame), right.level(frame), fade_at(ticks, tick, frame)))
-      <= result
-  }
+fn peak_in_tick(sung: SungTick) -> Peak {
+  claim every frame in 0..tick_frames { height(sung.mixed(frame)) <= result }
+  claim result == 0 or any frame in 0..tick_frames { height(sung.mixed(frame)) == result }
 
-  claim result == 0 or any frame in 0..tick_frames {
-    height(heard_in_both(left.level(frame), right.level(frame), fade_at(ticks, tick, frame)))
-      == result
-  }
-
-  left_levels = left.levels()
-  right_levels = right.levels()
   var peak: Peak = 0
   for frame in 0..tick_frames {
-    mixed = heard_in_both(left_levels[frame], right_levels[frame], fade_at(ticks, tick, frame))
-    peak = max(peak, max(mixed.0.abs(), mixed.1.abs()))
+    (left, right) = sung.mixed(frame)
+    peak = max(peak, max(left.abs(), right.abs()))
   }
 
   peak
@@ -286,58 +316,31 @@ pub fn write<E>(sound: Sound, add: fn([u8]) fails E) {
     }
   } except [add]
 
-  ticks: FileTicks = margin_ticks + sound.ears.ticks + margin_ticks
-  send(wav.header(ticks * tick_frames), add)
+  var choir = Choir(sound), bytes = List<u8>()
+  send(wav.header(choir.ticks * tick_frames), add)
+  while not choir.is_done() {
+    invariant identical(choir.sound, sound) and send.calls.size == 1 + margin_ticks + choir.tick
 
-  var left = Trio(sound.tuning, sound.gurgle)
-  var right = Trio(sound.tuning, sound.gurgle)
-  var bytes = List<u8>()
-  for tick in -margin_ticks..ticks - margin_ticks {
-    invariant send.calls.size == 1 + margin_ticks + tick
-    invariant left.is_ready_for(tick, sound.ears.left, sound.tuning, sound.gurgle)
-    invariant right.is_ready_for(tick, sound.ears.right, sound.tuning, sound.gurgle)
-
-    left = left.after(sound.ears.left, tick)
-    right = right.after(sound.ears.right, tick)
-    prove identical(left, trio_at(sound.ears.left, sound.tuning, sound.gurgle, tick))
-    prove identical(right, trio_at(sound.ears.right, sound.tuning, sound.gurgle, tick))
-    prove fits_in_a_wav(sound.ears)
-    mix(edit bytes, left, right, sound.volume, ticks, tick)
+    encode(edit bytes, choir.next_tick(), sound.volume)
     send(bytes, add)
   }
 }
 
 // Replaces `bytes` with one tick of the file.
-fn mix(
-  edit bytes: List<u8>,
-  left: Trio,
-  right: Trio,
-  volume: Volume,
-  ticks: FileTicks,
-  tick: Tick,
-) {
+fn encode(edit bytes: List<u8>, sung: SungTick, volume: Volume) {
   claim bytes.size == 4 * tick_frames
   claim every frame in 0..tick_frames {
-    wav.frame_in(bytes, frame) == at_volume(
-      heard_in_both(left.level(frame), right.level(frame), fade_at(ticks, tick, frame)),
-      volume,
-    )
+    wav.frame_in(bytes, frame) == at_volume(sung.mixed(frame), volume)
   }
 
-  left_levels = left.levels()
-  right_levels = right.levels()
   bytes.clear()
   for frame in 0..tick_frames {
     invariant bytes.size == 4 * frame
     invariant every done in 0..frame {
-      wav.frame_in(bytes, done) == at_volume(
-        heard_in_both(left_levels[done], right_levels[done], fade_at(ticks, tick, done)),
-        volume,
-      )
+      wav.frame_in(bytes, done) == at_volume(sung.mixed(done), volume)
     }
 
-    mixed = heard_in_both(left_levels[frame], right_levels[frame], fade_at(ticks, tick, frame))
-    (in_left, in_right) = at_volume(mixed, volume)
-    wav.add_frame(edit bytes, in_left, in_right)
+    (left, right) = at_volume(sung.mixed(frame), volume)
+    wav.add_frame(edit bytes, left, right)
   }
 }
