@@ -7,6 +7,7 @@ import ./routine { Move }
 import ./song { Sound }
 import ./tuning { Tuning }
 import ./volume { Volume }
+import ./writing
 
 pub const second = 48_000
 pub const start = second * 3 / 2  // The frame at which the routine begins.
@@ -20,7 +21,7 @@ pub fn record(
   volume: Volume = Volume {},
 ) -> Recording {
   var bytes = List<u8>()
-  song.write(
+  writing.write(
     Sound { ears: ears.tumble(parse(routine)), tuning, gurgle, volume },
     piece => bytes.extend(piece),
   )
@@ -33,7 +34,7 @@ data Enough {}
 // Records just the first frames of a file, which saves waiting for the fluid to settle.
 pub fn record_until(end: Int, moves: [Move], tuning: Tuning, gurgle: Gurgle) -> Recording {
   var bytes = List<u8>()
-  song.write(Sound { ears: ears.tumble(moves), tuning, gurgle }, piece => {
+  writing.write(Sound { ears: ears.tumble(moves), tuning, gurgle }, piece => {
     if bytes.size >= 44 + 4 * end { fail Enough {} }
     bytes.extend(piece)
   }) catch Enough(_) {}

@@ -3,6 +3,7 @@ import cli
 import io
 import sockets { Signals }
 import system
+import ./clipping { exceeded_limit }
 import ./coach { advise }
 import ./ears
 import ./gurgle { Gurgle, GurglePercent }
@@ -13,6 +14,7 @@ import ./saving { save }
 import ./song { Sound }
 import ./tuning { Chord, Root, Tuning }
 import ./volume { Volume }
+import ./writing
 
 // Makes a WAV of the fluid in your inner ears, as you tumble through a routine.
 data Options {
@@ -59,7 +61,7 @@ fn explain(mistake: Mistake) -> Text {
 fn main() -> u8 {
   // The sound is of the routine and the options that were asked for. The coach's routine is read
   // from its words, just as a typed one is.
-  claim before song.write(written, _) {
+  claim before writing.write(written, _) {
     any cli.read<Options>(_, _, _, _, _) returned options {
       written.tuning == Tuning { root: options.root, chord: options.chord }
         and written.gurgle == Gurgle { percent: options.gurgle, seed: options.seed }
@@ -89,7 +91,7 @@ fn main() -> u8 {
     volume: options.volume,
   }
 
-  if song.exceeded_limit(sound) is some(limit) {
+  if exceeded_limit(sound) is some(limit) {
     return io.report(
       2,
       "dizzy: --volume: this sound would clip above {limit.percent}, so ask for that or less",

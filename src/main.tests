@@ -1,6 +1,7 @@
 // These tests run the real main on a simulated machine.
 import server/scenarios { CommandResult, read_file_bytes, run_command, write_file }
 import ./listen { decode }
+import ./writing
 
 fn with_tool(scene: fn()) { scenarios.run(main, autostart: false, scene) }
 
@@ -101,7 +102,7 @@ test "the score is the last line on standard error" with scenarios {
 
 fn sound_of(routine: Str, tuning: Tuning, gurgle: Gurgle) -> List<u8> {
   var bytes = List<u8>()
-  song.write(
+  writing.write(
     Sound { ears: ears.tumble(parse(routine)), tuning, gurgle },
     piece => bytes.extend(piece),
   )

@@ -1,4 +1,4 @@
-// The spec's promises, proved of `Sound.samples_at`, which `write` is proved to put in the file.
+// The spec's promises, proved of `Sound.samples_at`, which writing.stet is proved to write.
 part of song
 
 // The mirrored routine's file is as long, and has the same samples in the other ear.

@@ -3,13 +3,15 @@ import io
 import sockets
 import tasks
 import unix { SignalKind }
-import ./song { Sound, fits_in_a_wav, is_unclipped }
+import ./clipping { is_unclipped }
+import ./song { Sound, fits_in_a_wav }
+import ./writing
 
 // Carries the proof that a sound doesn't clip into the closures that write it.
 type Checked { sound: read Sound }
   claim if fits_in_a_wav(@sound.ears) { is_unclipped(@sound) }
 
-fn Checked.write<E>(self, add: fn([u8]) fails E) { song.write(@sound, add) }
+fn Checked.write<E>(self, add: fn([u8]) fails E) { writing.write(@sound, add) }
 
 // Ctrl-C, a plain kill and a closed terminal.
 const interruptions: List<SignalKind> = [:int, :term, :hup]

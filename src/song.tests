@@ -352,32 +352,3 @@ test "the highest notes don't click, by a closer search" {
   for edit sample in sound.right[second..] { sample += 25 }
   expect sound.peak_above(12_000.0) > faintest_click
 }
-
-test "the volume scales every sample in both ears, bubbles and fades included" {
-  percent = each(1, 50, 99, 101, 150)
-  routine = "half a spin, 0.44 spins right"
-  sound = record(routine, gurgle: most_gurgle, volume: Volume { percent })
-  expect sound.is_percent_of(percent, record(routine, gurgle: most_gurgle))
-}
-
-test "any sound can be turned up until one more percent would clip it, and no further" (
-  said: Spoken,
-  tuning: Tuning,
-  gurgle: Gurgle,
-) {
-  routine = routine_of(said)
-  loudest = Sound {
-    ears: ears.tumble(parse(routine)),
-    tuning,
-    gurgle,
-    volume: Volume { percent: 400 },
-  }
-
-  limit = exceeded_limit(loudest) else panic("even the resting chord clips at 400%")
-  expect exceeded_limit(Sound { ..loudest, volume: limit }) is none
-  expect exceeded_limit(Sound { ..loudest, volume: Volume { percent: limit.percent + 1 } }) == limit
-
-  plain = record(routine, tuning, gurgle)
-  expect record(routine, tuning, gurgle, limit).is_percent_of(limit.percent, plain)
-  expect (plain.left + plain.right).any(sample => sample.abs() * (limit.percent + 1) > 3_276_700)
-}
