@@ -12,21 +12,19 @@ fn still(ticks: Size, ease: Int) -> Move { Move { turn: none, ticks, ease_ticks:
 
 fn first_move(text: Str) -> Move { parse(text)[0] }
 
+type Reading = understood(List<Move>) | refused(Problem)
+
+fn reading(text: Str) -> Reading {
+  :understood(parse(text) catch mistake { return :refused(mistake.problem) })
+}
+
+type SmallSpelling = a | an | the | to | of | do | times | keep | stand | steady | steadily
+
+// --- Moves ---
+
 test "the spec's routine" {
   expect parse("two cartwheels, a pirouette and a sudden stop")
     == [turn(:cartwheel, 1.0, 400), turn(:pirouette, 1.0, 200), still(10, 10)]
-}
-
-test "a routine that doesn't come to a stop is given one" {
-  expect parse("Cartwheel.") == [turn(:cartwheel, 1.0, 200), still(50, 50)]
-}
-
-test "a brief rest is lengthened only if the head needs the time to stop" {
-  spin = turn(:pirouette, 1.0, 200)
-  expect parse("spin then rest 0.1s") == [spin, still(50, 50)]
-  expect parse("spin, gentle stop for 1s, spin") == [spin, still(400, 400), spin, still(50, 50)]
-  expect parse("spin, sudden stop for 0.1s") == [spin, still(20, 10)]
-  expect parse("spin, stop, rest 0.1s") == [spin, still(50, 50), still(20, 50)]
 }
 
 expect first_move("three slow cartwheels to the right") == turn(:cartwheel, -0.5, 1200)
@@ -37,18 +35,6 @@ expect first_move("three quarters of a pirouette left") == turn(:pirouette, 1.0,
 expect first_move("a pirouette in half a second") == turn(:pirouette, 2.0, 100)
 expect first_move("8 pirouettes in 2s") == turn(:pirouette, 4.0, 400)
 expect first_move("keep spinning steadily for a minute") == turn(:pirouette, 1.0, 12_000)
-expect first_move("a gentle stop") == still(400, 400)
-expect first_move("stop in 3 seconds") == still(600, 600)
-expect first_move("stop in 0.055s") == still(11, 11)
-expect first_move("stop in 0.005s") == first_move("sudden stop")
-expect first_move("stop suddenly for 3 seconds") == still(600, 10)
-expect first_move("rest") == still(200, 50)
-expect first_move("stand still for six hours") == still(4_320_000, 50)
-
-test "the typed moves have a stop only if one was typed" {
-  expect typed_moves("spin") == [turn(:pirouette, 1.0, 200)]
-  expect typed_moves("spin, stop") == parse("spin")
-}
 
 test "a move's words can come in any order" (seed: Int) {
   (parts, expected) = each(
@@ -62,10 +48,54 @@ test "a move's words can come in any order" (seed: Int) {
   expect first_move(shuffled.join(" ")) == expected
 }
 
+test "a small word says nothing by itself" {
+  place = each("# 2 fast spins", "2 # fast spins", "2 fast spins #", "1.5 and # half fast spins")
+  expect parse(place.replace("#", each(SmallSpelling.all).name)) == parse("2 fast spins")
+}
+
 test "a time is rounded to the nearest 0.005 s" {
   expect first_move("rest for 1.002s") == still(200, 50)
   expect first_move("rest for 1.003s") == still(201, 50)
 }
+
+// --- Stops and rests ---
+
+expect first_move("a gentle stop") == still(400, 400)
+expect first_move("stop in 3 seconds") == still(600, 600)
+expect first_move("stop in 0.055s") == still(11, 11)
+expect first_move("stop in 0.005s") == first_move("sudden stop")
+expect first_move("stop suddenly for 3 seconds") == still(600, 10)
+expect first_move("rest") == still(200, 50)
+expect first_move("stand still for six hours") == still(4_320_000, 50)
+
+test "a routine that doesn't come to a stop is given one" {
+  expect parse("Cartwheel.") == [turn(:cartwheel, 1.0, 200), still(50, 50)]
+}
+
+test "the typed moves have a stop only if one was typed" {
+  expect typed_moves("spin") == [turn(:pirouette, 1.0, 200)]
+  expect typed_moves("spin, stop") == parse("spin")
+}
+
+test "a brief rest is lengthened only if the head needs the time to stop" {
+  spin = turn(:pirouette, 1.0, 200)
+  expect parse("spin then rest 0.1s") == [spin, still(50, 50)]
+  expect parse("spin, gentle stop for 1s, spin") == [spin, still(400, 400), spin, still(50, 50)]
+  expect parse("spin, sudden stop for 0.1s") == [spin, still(20, 10)]
+  expect parse("spin, stop, rest 0.1s") == [spin, still(50, 50), still(20, 50)]
+}
+
+const jumble: List<Text> =
+  "spin backflip stop rest left back fast slow two twice half 0 0.01 30 s for in a and ,".words()
+    .map(word => Text(word))
+
+test "any jumble of words is refused, or leaves the head still" (picks: List<u8>) {
+  text = picks.map(pick => jumble[Int(pick) % jumble.size]).join(" ")
+  moves = parse(text) catch _ { return }
+  for axis in Axis.all { expect routine.head_speeds(moves, axis).last() == 0 }
+}
+
+// --- Mistakes and limits ---
 
 test "a mistake names the word or the move that it's in" {
   expect parse("spin, moonwalk left") fails Mistake { problem: :unknown_word, text: "moonwalk" }
@@ -88,10 +118,64 @@ expect parse("{"9".repeat(300)} spins") fails Mistake { problem: :too_long, .. }
 expect parse("rest for 6 hours, spin") fails Mistake { problem: :too_long, .. }
 expect parse("rest for 6 hours, rest for 0.005s") fails Mistake { problem: :too_long, .. }
 
+// fluid.tests shows that it settles within half a minute, and slow/longest.sh saves such a file.
+test "the longest routine leaves room in a WAV for its stop and its settling" {
+  ticks = parse("spin for 6 hours").sum(move => move.ticks)
+  expect ticks + 30 * ticks_per_second + 2 * timing.margin_ticks <= timing.last_tick
+}
+
+// --- Numbers with fractions ---
+
+test "a quarter of a cartwheel doesn't become a pirouette" {
+  expect parse("cartwheel two and a quarter turns") fails Mistake { .. }
+}
+
+test "a decimal comma doesn't begin another move" {
+  expect parse("spin right 1,5 turns") fails Mistake { .. }
+}
+
+test "a half move can follow one that's done twice" {
+  expect parse("spin twice and a half cartwheel") == parse("2 spins, 0.5 cartwheels")
+}
+
+fn each_fraction() -> (Str, F64) {
+  each(
+    ("a half", 0.5),
+    ("one half", 0.5),
+    ("half a", 0.5),
+    ("a quarter", 0.25),
+    ("three quarter", 0.75),
+    ("3 quarters of a", 0.75),
+  )
+}
+
+test "a number and a fraction mean what their decimal does, wherever they are" {
+  (fraction, value) = each_fraction()
+  place = each("# flips", "spin right # times, flip", "cartwheel # turns", "spin for # seconds")
+  text = place.replace("#", "{each("two", "2")} and {fraction}")
+  if text.ends_with("and half a seconds") {
+    expect parse(text) fails Mistake { problem: :rate, .. }  // Just as "2.5 a second" does.
+  } else {
+    expect reading(text) == reading(place.replace("#", "{2.0 + value}"))
+  }
+}
+
+test "a fraction after twice adds to it, unless it has a move of its own" {
+  (fraction, value) = each_fraction()
+  expect parse("spin twice and {fraction}, flip") == parse("{2.0 + value} spins, flip")
+
+  move = each("cartwheel", "slow turn right", "second rest")
+  expect parse("spin twice and {fraction} {move}") == parse("2 spins, {value} {move}")
+}
+
+// --- Rates ---
+
 test "three times a second isn't three seconds" {
   expect parse("spin three times a second") fails Mistake { problem: :rate, .. }
   expect first_move("spin three times in a second") == turn(:pirouette, 3.0, 200)
 }
+
+expect parse("twice a second spin") fails Mistake { problem: :rate, .. }
 
 test "a count never becomes part of the time that follows it" {
   count = each("twice", "3", "three times", "1.5 times", "two and a half times", "double times")
@@ -100,14 +184,7 @@ test "a count never becomes part of the time that follows it" {
   expect parse(text) fails Mistake { problem: :rate, .. }
 }
 
-type SmallSpelling = a | an | the | to | of | do | times | keep | stand | steady | steadily
-
 fn spelled(small: [SmallSpelling]) -> Text { small.map(word => word.name).join(" ") }
-
-test "a small word says nothing by itself" {
-  place = each("# 2 fast spins", "2 # fast spins", "2 fast spins #", "1.5 and # half fast spins")
-  expect parse(place.replace("#", each(SmallSpelling.all).name)) == parse("2 fast spins")
-}
 
 // Numbers, fractions and multiples, and the small words that go between them.
 const amounts: List<Text> = [
@@ -154,10 +231,7 @@ test "\"for\" or \"in\" parts a count from a time, and a time by itself is no ra
   }
 }
 
-test "part of a second is still a time" {
-  time = each("half a second", "a half second", "0.5 of a second", "two quarters of a second")
-  expect first_move("spin {time}") == turn(:pirouette, 1.0, 100)
-}
+// --- "Second", as a time or as "another" ---
 
 test "a second cartwheel is one more cartwheel" {
   (text, meaning) = each(
@@ -169,57 +243,18 @@ test "a second cartwheel is one more cartwheel" {
   expect parse(text) == parse(meaning)
 }
 
-test "a quarter of a cartwheel doesn't become a pirouette" {
-  expect parse("cartwheel two and a quarter turns") fails Mistake { .. }
+test "part of a second is still a time" {
+  time = each("half a second", "a half second", "0.5 of a second", "two quarters of a second")
+  expect first_move("spin {time}") == turn(:pirouette, 1.0, 100)
 }
 
-test "a decimal comma doesn't begin another move" {
-  expect parse("spin right 1,5 turns") fails Mistake { .. }
-}
-
-test "a half move can follow one that's done twice" {
-  expect parse("spin twice and a half cartwheel") == parse("2 spins, 0.5 cartwheels")
-}
-
-fn moves_if_understood(text: Str) -> List<Move>? {
-  parse(text) catch _ { return none }
-}
-
-fn each_fraction() -> (Str, F64) {
-  each(
-    ("a half", 0.5),
-    ("one half", 0.5),
-    ("half a", 0.5),
-    ("a quarter", 0.25),
-    ("three quarter", 0.75),
-    ("3 quarters of a", 0.75),
-  )
-}
-
-test "a number and a fraction mean what their decimal does, wherever they are" {
-  (fraction, value) = each_fraction()
-  place = each("# flips", "spin right # times, flip", "cartwheel # turns", "spin for # seconds")
-  text = place.replace("#", "{each("two", "2")} and {fraction}")
-  if text.ends_with("and half a seconds") {
-    expect parse(text) fails Mistake { problem: :rate, .. }  // Just as "2.5 a second" does.
-  } else {
-    expect moves_if_understood(text) == moves_if_understood(place.replace("#", "{2.0 + value}"))
-  }
-}
-
-test "a fraction after twice adds to it, unless it has a move of its own" {
-  (fraction, value) = each_fraction()
-  expect parse("spin twice and {fraction}, flip") == parse("{2.0 + value} spins, flip")
-
-  move = each("cartwheel", "slow turn right", "second rest")
-  expect parse("spin twice and {fraction} {move}") == parse("2 spins, {value} {move}")
-}
-
-type Reading = understood(List<Move>) | refused(Problem)
-
-fn reading(text: Str) -> Reading {
-  :understood(parse(text) catch mistake { return :refused(mistake.problem) })
-}
+expect first_move("wait a second") == still(200, 50)
+expect first_move("for a second spin fast") == turn(:pirouette, 2.0, 200)
+expect first_move("a 2 second spin") == turn(:pirouette, 1.0, 400)
+expect first_move("a half second spin") == turn(:pirouette, 1.0, 100)
+expect first_move("a second of fast cartwheels") == turn(:cartwheel, 2.0, 200)
+expect parse("spin 2 and a second half flip") == parse("spin 2, a half flip")
+expect parse("a second flip left") fails Mistake { text: "a second flip left", .. }
 
 // A word of each kind, or none at all.
 const one_of_each: List<Text> = [
@@ -233,8 +268,13 @@ test "a move can begin with \"a second\" just as with \"a\", unless \"of\" comes
     for last in one_of_each {
       move = "{first} {middle} {last}".trim()
       if move.starts_with("of") { continue }
-      expect moves_if_understood("{earlier} a second {move}")
-        == moves_if_understood("{earlier} a {move}")
+      (ordinal, plain) = (reading("{earlier} a second {move}"), reading("{earlier} a {move}"))
+      if move.contains("spin") or move.contains("rest") {
+        expect ordinal == plain
+      } else {
+        // With no name after it, "second" is a time, so the reasons can differ.
+        expect ordinal is :refused(_) and plain is :refused(_)
+      }
     }
   }
 }
@@ -278,20 +318,13 @@ test "\"second\" is left out if all around it allows \"another\", and is otherwi
   }
 }
 
-expect first_move("wait a second") == still(200, 50)
-expect first_move("for a second spin fast") == turn(:pirouette, 2.0, 200)
-expect first_move("a 2 second spin") == turn(:pirouette, 1.0, 400)
-expect first_move("a half second spin") == turn(:pirouette, 1.0, 100)
-expect first_move("a second of fast cartwheels") == turn(:cartwheel, 2.0, 200)
-expect parse("twice a second spin") fails Mistake { problem: :rate, .. }
-expect parse("spin 2 and a second half flip") == parse("spin 2, a half flip")
-expect parse("a second flip left") fails Mistake { text: "a second flip left", .. }
-
 test "the other units are times, before a move's name or after it" {
   (unit, ticks) = each(("seconds", 200), ("minute", 12_000), ("hour", 720_000))
   text = each("a {unit} fast spin", "a fast spin a {unit}")
   expect first_move(text) == turn(:pirouette, 2.0, ticks)
 }
+
+// --- "Keep" ---
 
 // A turn that's long enough for the head to reach its speed, which needn't be a round number.
 fn full_turn(axis: Axis, tenths: Tenths) -> Text {
@@ -390,19 +423,3 @@ test "\"keep\" adds nothing to a stop or a rest" {
 }
 
 expect parse("fast spin right, keep spinning, spin").last_items(2)[0] == turn(:pirouette, 1.0, 200)
-
-// fluid.tests shows that it settles within half a minute, and slow/longest.sh saves such a file.
-test "the longest routine leaves room in a WAV for its stop and its settling" {
-  ticks = parse("spin for 6 hours").sum(move => move.ticks)
-  expect ticks + 30 * ticks_per_second + 2 * timing.margin_ticks <= timing.last_tick
-}
-
-const jumble: List<Text> =
-  "spin backflip stop rest left back fast slow two twice half 0 0.01 30 s for in a and ,".words()
-    .map(word => Text(word))
-
-test "any jumble of words is refused, or leaves the head still" (picks: List<u8>) {
-  text = picks.map(pick => jumble[Int(pick) % jumble.size]).join(" ")
-  moves = parse(text) catch _ { return }
-  for axis in Axis.all { expect routine.head_speeds(moves, axis).last() == 0 }
-}
