@@ -30,7 +30,7 @@ type Frames = Int where shortest_frames <= it <= longest_frames
 
 fn smooth_rise(done: F64) -> F64 { (1.0 - (pi * done.clamp(0.0, 1.0)).cos()) / 2.0 }
 
-// A high bubble could hide a click from the search in song.tests, but not from this.
+// A high bubble could hide a click from the search in clicks.tests, but not from this.
 test "a bubble of any pitch swells, rises by half and dies away smoothly" (
   hertz: Hertz,
   frames: Frames,

@@ -14,19 +14,28 @@ pub const start = second * 3 / 2  // The frame at which the routine begins.
 
 pub data Recording { left: List<Int> = [], right: List<Int> = [] }
 
+pub const most_gurgle = Gurgle { percent: 100 }
+
+pub fn wav_of(
+  routine: Str,
+  tuning: Tuning,
+  gurgle: Gurgle,
+  volume: Volume = Volume {},
+) -> List<u8> {
+  sound = Sound { ears: ears.tumble(parse(routine)), tuning, gurgle, volume }
+  var bytes = List<u8>()
+  writing.write(sound, piece => bytes.extend(piece))
+  expect bytes.le32(40) == u32(bytes.size - 44)
+  bytes
+}
+
 pub fn record(
   routine: Str,
   tuning: Tuning = Tuning {},
   gurgle: Gurgle = Gurgle { percent: 0 },
   volume: Volume = Volume {},
 ) -> Recording {
-  var bytes = List<u8>()
-  writing.write(
-    Sound { ears: ears.tumble(parse(routine)), tuning, gurgle, volume },
-    piece => bytes.extend(piece),
-  )
-  expect bytes.le32(40) == u32(bytes.size - 44)
-  decode(bytes)
+  decode(wav_of(routine, tuning, gurgle, volume))
 }
 
 data Enough {}

@@ -1,7 +1,6 @@
 // These tests run the real main on a simulated machine.
 import server/scenarios { CommandResult, read_file_bytes, run_command, write_file }
-import ./listen { decode }
-import ./writing
+import ./listen { decode, wav_of }
 
 fn with_tool(scene: fn()) { scenarios.run(main, autostart: false, scene) }
 
@@ -100,15 +99,6 @@ test "the score is the last line on standard error" with scenarios {
   })
 }
 
-fn sound_of(routine: Str, tuning: Tuning, gurgle: Gurgle) -> List<u8> {
-  var bytes = List<u8>()
-  writing.write(
-    Sound { ears: ears.tumble(parse(routine)), tuning, gurgle },
-    piece => bytes.extend(piece),
-  )
-  bytes
-}
-
 test "each option reaches the sound, and the rest keep their defaults" with scenarios {
   (options, root, chord, percent, seed) = each(
     ("", 220, Chord.major, 50, 1),
@@ -121,8 +111,8 @@ test "each option reaches the sound, and the rest keep their defaults" with scen
 
   // The counter-turn keeps the file short.
   routine = "half a spin, 0.44 spins right"
-  expected = sound_of(routine, Tuning { root, chord }, Gurgle { percent, seed })
-  expect (expected == sound_of(routine, Tuning {}, Gurgle {})) == options.is_empty()
+  expected = wav_of(routine, Tuning { root, chord }, Gurgle { percent, seed })
+  expect (expected == wav_of(routine, Tuning {}, Gurgle {})) == options.is_empty()
   with_tool(() => {
     expect run_command("{routine} {options}").exit_code == 0
     expect read_file_bytes("dizzy.wav") == expected

@@ -1,13 +1,9 @@
 // These tests listen to the finished WAV.
 import math { tau }
-import ./listen { Recording, record, record_until, second, start }
+import ./listen { Recording, most_gurgle, record, record_until, second, start }
 import ./parse { parse }
-import ./test_routines { ShortMove, Spoken, expand_moves, routine_of }
+import ./test_routines { ShortMove, Spoken, expand_moves, routine_of, spec_example }
 import ./tuning { Chord }
-
-const most_gurgle = Gurgle { percent: 100 }
-
-const example = "two cartwheels, a pirouette and a sudden stop"
 
 // How strongly this pitch sounds in a quarter of a second.
 fn strength(samples: [Int], at: Int, hertz: Int) -> F64 {
@@ -35,6 +31,8 @@ fn Recording.bends(self, at: Int) -> (List<Int>, List<Int>) {
   (notes.map(note => bend(@left, at, note)), notes.map(note => bend(@right, at, note)))
 }
 
+// --- A motionless head ---
+
 test "a motionless head gives a chord that repeats exactly, the same in both ears" {
   tuning = Tuning { root: 180, chord: each(Chord.all) }
   sound = record("stand still for 3 seconds", tuning, most_gurgle)
@@ -52,6 +50,8 @@ test "a motionless head gives the same sound whatever the gurgle, in any tuning"
   expect sound == record_until(2 * second, parse("stop, stop"), tuning, Gurgle { percent: 0 })
   expect sound.left.any(sample => sample > 5000)
 }
+
+// --- Turning ---
 
 // Two seconds in, the fluid is about 0.6 turns a second behind, which is a bend of 2.4%.
 test "each kind of turn splits its own note" {
@@ -90,6 +90,33 @@ test "in any tuning, a turn bends just its own note, by 4% for each turn a secon
     expect (sound.swapped().bend_percent(at, hertz) + expected).abs() < 0.05
   }
 }
+
+test "a split note throbs in each ear" {
+  sound = record("3 cartwheels", Tuning { root: 55 })
+  loudness = List.filled_by(10, i => strength(sound.left, start + 2 * second + i * second / 20, 56))
+  expect (loudness.max() else 0.0) > 1.3 * (loudness.min() else 0.0)
+}
+
+test "a disturbed note is a little louder and brighter, and a fifth of it reaches the other ear" {
+  sound = record_until(
+    start + 4 * second,
+    parse("12 cartwheels in 4s"),
+    Tuning { chord: :minor },
+    Gurgle { percent: 0 },
+  )
+  at = start + 2 * second
+  sharp = 220 + bend(sound.left, at, 220)
+  calm = strength(sound.left, second, 220)
+  near = strength(sound.left, at, sharp)
+  far = strength(sound.right, at, sharp)
+  expect (far / (near + far)).is_near(0.2, 0.03)
+  expect 1.25 < (near + far) / calm < 1.45
+
+  overtone = strength(sound.left, at, 2 * sharp) / near
+  expect overtone > 1.2 * strength(sound.left, second, 440) / calm
+}
+
+// --- Healing and stopping ---
 
 test "a steady spin heals the chord, and a stop swings it the other way and drains off" {
   sound = record("pirouette for 22 seconds, stop")
@@ -148,24 +175,7 @@ test "a more sudden stop is heard to slosh more" {
   expect sudden > 2.0 * ordinary and ordinary > 1.0 and gentle < 0.1
 }
 
-test "a disturbed note is a little louder and brighter, and a fifth of it reaches the other ear" {
-  sound = record_until(
-    start + 4 * second,
-    parse("12 cartwheels in 4s"),
-    Tuning { chord: :minor },
-    Gurgle { percent: 0 },
-  )
-  at = start + 2 * second
-  sharp = 220 + bend(sound.left, at, 220)
-  calm = strength(sound.left, second, 220)
-  near = strength(sound.left, at, sharp)
-  far = strength(sound.right, at, sharp)
-  expect (far / (near + far)).is_near(0.2, 0.03)
-  expect 1.25 < (near + far) / calm < 1.45
-
-  overtone = strength(sound.left, at, 2 * sharp) / near
-  expect overtone > 1.2 * strength(sound.left, second, 440) / calm
-}
+// --- The ends of the file ---
 
 test "the chord fades in and out over three quarters of a second" {
   sound = record("stop in 1 second")
@@ -180,14 +190,8 @@ test "the chord fades in and out over three quarters of a second" {
   }
 }
 
-test "a split note throbs in each ear" {
-  sound = record("3 cartwheels", Tuning { root: 55 })
-  loudness = List.filled_by(10, i => strength(sound.left, start + 2 * second + i * second / 20, 56))
-  expect (loudness.max() else 0.0) > 1.3 * (loudness.min() else 0.0)
-}
-
 test "the file ends on the very chord that it began with" {
-  sound = record(each("a backflip", example), gurgle: most_gurgle)
+  sound = record(each("a backflip", spec_example), gurgle: most_gurgle)
 
   // The default chord repeats ten times a second, and the last 3/4 of a second is the fade.
   length = second / 2
@@ -208,80 +212,7 @@ test "any routine's last 1.375 s are what a motionless head would have heard" (
   expect sound.right.last_items(ending) == still.right.last_items(ending)
 }
 
-// A click is a sudden change of slope. A 550 Hz wave at full volume changes its by 170 a sample.
-test "nothing clicks, from the first sample to the last" {
-  sound = record(
-    each(
-      example,
-      "16 pirouettes in 4s, stop in 0.005s",
-      "0.66 spins left in 0.165s, 0.66 spins right in 0.165s, ".repeat(8),
-    )
-  )
-
-  for samples in [[0, 0] + sound.left + [0, 0], [0, 0] + sound.right + [0, 0]] {
-    var sharpest = 0
-    for i in 2..samples.size {
-      sharpest = max(sharpest, (samples[i] - 2 * samples[i - 1] + samples[i - 2]).abs())
-    }
-
-    expect sharpest < 170
-  }
-}
-
-// Bubbles are high enough to have sharp slopes. Four differences in a row take out nearly all of a
-// smooth sound, even so, while a jump of 20, which is 64 dB below full volume, would leave 60.
-test "bubbles don't click either" {
-  sound = record("8 cartwheels in 2s, 8 flips in 2s, 8 spins in 2s", gurgle: most_gurgle)
-  var roughness = each(sound.left, sound.right)
-  for _ in 0..4 {
-    roughness = List.filled_by(roughness.size - 1, i => roughness[i + 1] - roughness[i])
-  }
-
-  expect (roughness.map(value => value.abs()).max() else panic("there is sound")) < 40
-}
-
-// No chord's top note is over 2.5 times its root. Bubbles go up to 4.2 times their note, and a bend
-// takes both higher still.
-fn click(sound: Recording, tuning: Tuning) -> F64 { sound.peak_above(F64(22 * tuning.root)) }
-
-// This is 76 dB below full volume.
-const faintest_click = 5.0
-
-// A high tuning leaves little room above it, so a jump has to be larger to show there.
-test "the search for clicks finds a small jump" {
-  (root, jump) = each((55, 10), (220, 20), (880, 70))
-  tuning = Tuning { root }
-  var sound = record_until(second, parse("rest"), tuning, most_gurgle)
-  expect click(sound, tuning) < 2.0
-  for edit sample in sound.right[second - 1000..] { sample += jump }
-  expect click(sound, tuning) > faintest_click
-}
-
-test "the hardest stops don't click, in any chord, low or high" {
-  tuning = Tuning { root: each(55, 880), chord: each(Chord.all) }
-  moves = parse(
-    "2 cartwheels in 0.5s, stop in 0.005s, 2 flips in 0.5s, sudden stop,"
-      + " 2 spins in 0.5s, stop in 0.005s, 2 spins right in 0.5s, stop in 0.02s"
-  )
-
-  sound = record_until(start + 5 * second / 2, moves, tuning, most_gurgle)
-  expect click(sound, tuning) < faintest_click
-}
-
-test "the wildest shaking doesn't click, right to the end of the file" {
-  tuning = Tuning { root: each(55, 880) }
-  shake = "0.66 spins left in 0.165s, 0.66 spins right in 0.165s, ".repeat(8)
-  sound = record("{shake} stop in 0.005s", tuning, most_gurgle)
-  after = List.filled(100, 0)
-  expect click(Recording { left: sound.left + after, right: sound.right + after }, tuning)
-    < faintest_click
-}
-
-test "no routine clicks, whatever the options" (said: Spoken, tuning: Tuning, gurgle: Gurgle) {
-  moves = parse(routine_of(said))
-  end = start + moves.sum(move => move.ticks) * second / 200 + second / 4
-  expect click(record_until(end, moves, tuning, gurgle), tuning) < faintest_click
-}
+// --- The gurgle ---
 
 test "the seed chooses the gurgle, and nothing else" {
   sound = record("spin", gurgle: Gurgle { seed: 7 })
@@ -307,9 +238,11 @@ test "more gurgle is more, and the ears have their own bubbles" {
   expect energies[0] < energies[1] < energies[2] < energies[3]
 }
 
+// --- Mirroring ---
+
 test "mirroring a routine swaps the ears exactly, gurgle and all" {
   (written, mirrored) = each(
-    (example, "two cartwheels right, a pirouette right and a sudden stop"),
+    (spec_example, "two cartwheels right, a pirouette right and a sudden stop"),
     (
       "a backflip in 0.7s, 3 fast spins right, rest",
       "a frontflip in 0.7s, 3 fast spins left, rest",
@@ -330,25 +263,4 @@ test "mirroring any routine swaps the ears, whatever the options" (
   end = start + moves.sum(move => move.ticks) * second / 200 + second / 4
   expect record_until(end, routine.mirrored(moves), tuning, gurgle)
     == record_until(end, moves, tuning, gurgle).swapped()
-}
-
-test "the wildest shaking, in the most extreme tunings, starts and ends in silence" {
-  tuning = each(Tuning { root: 55, chord: :seventh }, Tuning { root: 880, chord: :major })
-  shake = "0.66 spins left in 0.165s, 0.66 spins right in 0.165s, ".repeat(8)
-  sound = record("16 cartwheels in 4s, 4 cartwheels right in 1s, {shake}", tuning, most_gurgle)
-  for samples in [sound.left, sound.right] {
-    expect (samples.first_items(48) + samples.last_items(48)).all(sample => sample == 0)
-    expect samples.all(sample => sample.abs() < 30_000)
-  }
-}
-
-// Without bubbles, the search can start much nearer to the notes.
-test "the highest notes don't click, by a closer search" {
-  tuning = Tuning { root: 880, chord: each(Chord.all) }
-  moves = parse("fast cartwheel, fast backflip, fast spin, fast spin right, sudden stop")
-  var sound = record_until(start + 3 * second, moves, tuning, Gurgle { percent: 0 })
-  expect sound.peak_above(12_000.0) < faintest_click
-
-  for edit sample in sound.right[second..] { sample += 25 }
-  expect sound.peak_above(12_000.0) > faintest_click
 }

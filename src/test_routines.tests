@@ -3,6 +3,11 @@ import ./fluid { Speed }
 import ./routine { Move, Turn }
 import ./tuning { Axis }
 
+pub const spec_example = "two cartwheels, a pirouette and a sudden stop"
+
+// At top speed, and in time with the slosh. It ends with a comma, so that a move can follow it.
+pub const wildest_shaking = "0.66 spins left in 0.165s, 0.66 spins right in 0.165s, ".repeat(8)
+
 type Ticks = Int where 1 <= it <= 300
 type Ease = Int where 10 <= it <= 100
 
