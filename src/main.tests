@@ -4,6 +4,19 @@ import ./listen { decode, wav_of }
 
 fn with_tool(scene: fn()) { scenarios.run(main, autostart: false, scene) }
 
+fn saved(path: Str) -> List<u8> { read_file_bytes(path) else panic("nothing was saved") }
+
+// Both commands have to save the same file and print the same lines, with this score.
+fn expect_same_run(command: Str, meaning: Str, score: Str) {
+  ran = run_command(command)
+  expect ran.exit_code == 0 and ran.stdout == ""
+  expect ran.stderr.ends_with("\nScore: all quiet {score} s after the start.\n")
+  expect run_command("{meaning} -o meant.wav") == ran
+  expect saved("dizzy.wav") == saved("meant.wav")
+}
+
+// --- Saving and scoring ---
+
 test "the sound is saved as dizzy.wav, or where --out says" with scenarios {
   with_tool(() => {
     expect run_command("rest").exit_code == 0
@@ -14,55 +27,15 @@ test "the sound is saved as dizzy.wav, or where --out says" with scenarios {
   })
 }
 
-test "a bad option is refused" with scenarios {
+test "a failed save is reported, and there's no score" with scenarios {
+  routine = each("rest", "3 spins")
   with_tool(() => {
-    expect run_command("rest --root 20") == CommandResult {
-      exit_code: 2,
-      stderr: "dizzy: --root: must be from 55 to 880 (see --help)\n",
-    }
-  })
-}
-
-test "a bad routine is explained, and nothing is saved" with scenarios {
-  with_tool(() => {
-    expect run_command("spin, somersault left") == CommandResult {
-      exit_code: 2,
-      stderr: "dizzy: can't do \"somersault left\": somersaults go forward or backward\n",
+    expect run_command("{routine} -o missing/a.wav") == CommandResult {
+      exit_code: 1,
+      stderr: "dizzy: \"missing/a.wav\": no such file or folder\n",
     }
 
-    expect run_command("") == CommandResult {
-      exit_code: 2,
-      stderr: "dizzy: describe a routine, such as \"two cartwheels and a sudden stop\"\n",
-    }
-
-    expect read_file_bytes("dizzy.wav") is none
-  })
-}
-
-test "a routine of over six hours is refused, and nothing is saved" with scenarios {
-  with_tool(() => {
-    expect run_command("rest for 21571 seconds, keep spinning") == CommandResult {
-      exit_code: 2,
-      stderr: "dizzy: can't do \"keep spinning\": a WAV has no room for a routine of over six hours\n",
-    }
-
-    expect read_file_bytes("dizzy.wav") is none
-  })
-}
-
-test "--mirror is the same as writing each turn the other way" with scenarios {
-  with_tool(() => {
-    expect run_command("cartwheel, backflip, half spin right --mirror -o a.wav").exit_code == 0
-    expect run_command("cartwheel right, frontflip, half spin left -o b.wav").exit_code == 0
-    expect read_file_bytes("a.wav") == read_file_bytes("b.wav")
-  })
-}
-
-test "with --mirror, the turn that helps is typed the way that the fluid swirls" with scenarios {
-  with_tool(() => {
-    expect run_command("3 spins --mirror").stderr.contains("swirling right")
-    expect_same_run("3 spins, 1 spin left --mirror", "3 spins right, 1 spin right", "20.81")
-    expect_same_run("3 spins, 1 spin right --mirror", "3 spins right, 1 spin left", "16.13")
+    expect read_file_bytes("missing/a.wav") is none and read_file_bytes("dizzy.wav") is none
   })
 }
 
@@ -99,6 +72,89 @@ test "the score is the last line on standard error" with scenarios {
   })
 }
 
+// --- Routines ---
+
+test "a bad routine is explained, and nothing is saved" with scenarios {
+  with_tool(() => {
+    expect run_command("spin, somersault left") == CommandResult {
+      exit_code: 2,
+      stderr: "dizzy: can't do \"somersault left\": somersaults go forward or backward\n",
+    }
+
+    expect run_command("") == CommandResult {
+      exit_code: 2,
+      stderr: "dizzy: describe a routine, such as \"two cartwheels and a sudden stop\"\n",
+    }
+
+    expect read_file_bytes("dizzy.wav") is none
+  })
+}
+
+test "a routine of over six hours is refused, and nothing is saved" with scenarios {
+  with_tool(() => {
+    expect run_command("rest for 21571 seconds, keep spinning") == CommandResult {
+      exit_code: 2,
+      stderr: "dizzy: can't do \"keep spinning\": a WAV has no room for a routine of over six hours\n",
+    }
+
+    expect read_file_bytes("dizzy.wav") is none
+  })
+}
+
+test "a rate is refused with the same advice, whatever fraction its time has" with scenarios {
+  routine = each(
+    "spin 10 times a minute",
+    "spin 10 times a half minute",
+    "spin three times a half second",
+    "spin twice a quarter of a minute",
+    "spin 10 times half a minute",
+    "spin 10 a half minute",
+  )
+
+  advice = "to set a speed, fit a count \"in\" a time, such as \"6 spins in 2 seconds\""
+  with_tool(() => {
+    expect run_command(routine)
+      == CommandResult { exit_code: 2, stderr: "dizzy: can't do \"{routine}\": {advice}\n" }
+    expect read_file_bytes("dizzy.wav") is none
+  })
+}
+
+test "a count \"in\" a fraction of a time isn't a rate" with scenarios {
+  with_tool(() => expect_same_run("spin 10 times in a half minute", "10 spins in 30s", "44.26"))
+}
+
+test "\"keep spinning\" carries on the turn before it" with scenarios {
+  (kept, meaning, score) = each(
+    ("keep spinning for 20 seconds", "fast spin right for 20 seconds", "42.83"),
+    ("keep spinning slowly for 5 seconds", "slow spin right for 5 seconds", "22.57"),
+    ("stop, keep spinning for 2 seconds", "stop, spin for 2 seconds", "10.32"),
+  )
+
+  with_tool(() => {
+    expect_same_run("3 fast spins right, {kept}", "3 fast spins right, {meaning}", score)
+  })
+}
+
+test "\"keep spinning\" with no count or time lasts for 30 seconds" with scenarios {
+  (command, meaning, score) = each(
+    ("keep spinning steadily, then stop", "spin for 30 seconds, then stop", "48.57"),
+    ("3 spins right in 2s, keep spinning --mirror", "3 spins in 2s, 45 spins in 30s", "52.17"),
+  )
+
+  with_tool(() => expect_same_run(command, meaning, score))
+}
+
+test "\"keep\" carries on the speed that was asked for, even if it wasn't reached" with scenarios {
+  (before, kept, meaning, score) = each(
+    ("0.1 fast spins right", "keep spinning", "fast spin right for 30s", "51.38"),
+    ("3 fast spins right, 0 spins in 0.1s", "keep spinning for 2s", "spin left for 2s", "7.72"),
+  )
+
+  with_tool(() => expect_same_run("{before}, {kept}", "{before}, {meaning}", score))
+}
+
+// --- Options ---
+
 test "each option reaches the sound, and the rest keep their defaults" with scenarios {
   (options, root, chord, percent, seed) = each(
     ("", 220, Chord.major, 50, 1),
@@ -119,6 +175,15 @@ test "each option reaches the sound, and the rest keep their defaults" with scen
   })
 }
 
+test "a bad option is refused" with scenarios {
+  with_tool(() => {
+    expect run_command("rest --root 20") == CommandResult {
+      exit_code: 2,
+      stderr: "dizzy: --root: must be from 55 to 880 (see --help)\n",
+    }
+  })
+}
+
 test "an option that's just out of range is refused, and nothing is saved" with scenarios {
   option = each("--root 54", "--root 881", "--gurgle=-1", "--gurgle 101", "--chord sad", "--seed x")
   with_tool(() => {
@@ -127,17 +192,23 @@ test "an option that's just out of range is refused, and nothing is saved" with 
   })
 }
 
-test "a failed save is reported, and there's no score" with scenarios {
-  routine = each("rest", "3 spins")
+test "--mirror is the same as writing each turn the other way" with scenarios {
   with_tool(() => {
-    expect run_command("{routine} -o missing/a.wav") == CommandResult {
-      exit_code: 1,
-      stderr: "dizzy: \"missing/a.wav\": no such file or folder\n",
-    }
-
-    expect read_file_bytes("missing/a.wav") is none and read_file_bytes("dizzy.wav") is none
+    expect run_command("cartwheel, backflip, half spin right --mirror -o a.wav").exit_code == 0
+    expect run_command("cartwheel right, frontflip, half spin left -o b.wav").exit_code == 0
+    expect read_file_bytes("a.wav") == read_file_bytes("b.wav")
   })
 }
+
+test "with --mirror, the turn that helps is typed the way that the fluid swirls" with scenarios {
+  with_tool(() => {
+    expect run_command("3 spins --mirror").stderr.contains("swirling right")
+    expect_same_run("3 spins, 1 spin left --mirror", "3 spins right, 1 spin right", "20.81")
+    expect_same_run("3 spins, 1 spin right --mirror", "3 spins right, 1 spin left", "16.13")
+  })
+}
+
+// --- The coach and par ---
 
 test "the coach's line follows the finished routine's five" with scenarios {
   with_tool(() => {
@@ -232,7 +303,7 @@ test "--coach with --par is refused, and nothing is saved" with scenarios {
   })
 }
 
-fn saved(path: Str) -> List<u8> { read_file_bytes(path) else panic("nothing was saved") }
+// --- The volume ---
 
 test "--volume scales the same run's sound, and changes nothing else" with scenarios {
   (command, percent, said) = each(
@@ -299,65 +370,4 @@ test "--help lists the volume, with its range and its default" with scenarios {
         and line.contains("100 by default")
     })
   })
-}
-
-// Both commands have to save the same file and print the same lines, with this score.
-fn expect_same_run(command: Str, meaning: Str, score: Str) {
-  ran = run_command(command)
-  expect ran.exit_code == 0 and ran.stdout == ""
-  expect ran.stderr.ends_with("\nScore: all quiet {score} s after the start.\n")
-  expect run_command("{meaning} -o meant.wav") == ran
-  expect saved("dizzy.wav") == saved("meant.wav")
-}
-
-test "\"keep spinning\" carries on the turn before it" with scenarios {
-  (kept, meaning, score) = each(
-    ("keep spinning for 20 seconds", "fast spin right for 20 seconds", "42.83"),
-    ("keep spinning slowly for 5 seconds", "slow spin right for 5 seconds", "22.57"),
-    ("stop, keep spinning for 2 seconds", "stop, spin for 2 seconds", "10.32"),
-  )
-
-  with_tool(() => {
-    expect_same_run("3 fast spins right, {kept}", "3 fast spins right, {meaning}", score)
-  })
-}
-
-test "\"keep spinning\" with no count or time lasts for 30 seconds" with scenarios {
-  (command, meaning, score) = each(
-    ("keep spinning steadily, then stop", "spin for 30 seconds, then stop", "48.57"),
-    ("3 spins right in 2s, keep spinning --mirror", "3 spins in 2s, 45 spins in 30s", "52.17"),
-  )
-
-  with_tool(() => expect_same_run(command, meaning, score))
-}
-
-test "\"keep\" carries on the speed that was asked for, even if it wasn't reached" with scenarios {
-  (before, kept, meaning, score) = each(
-    ("0.1 fast spins right", "keep spinning", "fast spin right for 30s", "51.38"),
-    ("3 fast spins right, 0 spins in 0.1s", "keep spinning for 2s", "spin left for 2s", "7.72"),
-  )
-
-  with_tool(() => expect_same_run("{before}, {kept}", "{before}, {meaning}", score))
-}
-
-test "a rate is refused with the same advice, whatever fraction its time has" with scenarios {
-  routine = each(
-    "spin 10 times a minute",
-    "spin 10 times a half minute",
-    "spin three times a half second",
-    "spin twice a quarter of a minute",
-    "spin 10 times half a minute",
-    "spin 10 a half minute",
-  )
-
-  advice = "to set a speed, fit a count \"in\" a time, such as \"6 spins in 2 seconds\""
-  with_tool(() => {
-    expect run_command(routine)
-      == CommandResult { exit_code: 2, stderr: "dizzy: can't do \"{routine}\": {advice}\n" }
-    expect read_file_bytes("dizzy.wav") is none
-  })
-}
-
-test "a count \"in\" a fraction of a time isn't a rate" with scenarios {
-  with_tool(() => expect_same_run("spin 10 times in a half minute", "10 spins in 30s", "44.26"))
 }

@@ -26,7 +26,7 @@ fn turned_axes(typed: [Move]) -> List<Axis> {
 }
 
 // The slow model: it scores every single counter-turn that doesn't itself outlast `score`. They're
-// in the ticket's order for ties, by count and then from slow to fast.
+// in the order that breaks a tie, by count and then from slow to fast.
 fn single_turns(typed: [Move], score: Int) -> List<(CounterTurn, Int)> {
   start = Rehearsal(typed)
   most_ticks = 2 * score + 2 - typed.sum(move => move.ticks)
@@ -95,7 +95,7 @@ test "an ending lowers the score, with at most one turn for each axis that was t
   }
 }
 
-test "the ticket's routines are finished well enough" {
+test "the two routines in NOTES.md are coached to their target scores" {
   (text, target) = each(
     ("two cartwheels, a pirouette and a sudden stop", 640),
     ("2 cartwheels, 2 backflips, 3 fast spins right", 970),
