@@ -53,6 +53,7 @@
 ### The sound
 - A turn to the left or forward bends its note up in the left ear. The bend is 4% for each turn a
   second that the fluid lags by, and the lag fades with a time constant of four seconds.
+- Any change of speed makes the fluid slosh, and the more sudden it is, the more slosh there is.
 - A disturbed note is a little louder and brighter. A fifth of what each ear hears is the
   other's sound, so that a split note throbs on headphones.
 - A healed chord may be softer than the resting one. The two ears' waves stay out of step until the

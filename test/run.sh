@@ -20,6 +20,12 @@ code=0
 test "$code" = 2
 test ! -s printed
 
+# A wild routine has as little room as README.md says.
+wild=$(yes '4 cartwheels in 1s, 4 flips in 1s, 4 spins in 1s,' | head -n 40)
+"$PROGRAM" "$wild" --volume 400 2>&1 | grep -q 'clip above 181,'
+"$PROGRAM" "$wild" --volume 400 --coach --mirror --gurgle 100 --root 880 --chord seventh 2>&1 |
+  grep -q 'clip above 170,'
+
 code=0
 "$PROGRAM" "$routine" -o missing/out.wav 2> err || code=$?
 test "$code" = 1
