@@ -166,6 +166,8 @@ pub fn best_plan(typed: [Move]) -> Plan {
     typed + [usual_stop],
     plan.own,
   )
+
+  // The same step, for the routine with its ending.
   proof rehearsal.mirroring_keeps_true_times(
     reflection + moves_of(plan.ending) + [usual_stop],
     typed + moves_of(ending) + [usual_stop],

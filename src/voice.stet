@@ -248,7 +248,7 @@ proof fn pitch_follows_time(
 
   // Even one nanosecond gained or lost bends the note by more than rounding could.
   prove if gained >= 1 { gained * resting >= resting }
-  prove if gained <= -1 { gained * resting <= -resting }
+  prove if gained <= -1 { gained * resting <= -resting }  // Time lost, so the note is flat.
   prove ((5 * gained - 8 * pull) * resting).abs() <= 10 * resting
 }
 
